@@ -1,0 +1,125 @@
+// The receiving college's rules: conversion ratios, degree requirements and approved equivalents.
+import json { Json }
+import unicode
+import ./fraction { Fraction }
+
+pub type Name = Text where not it.is_blank(), "can't be blank"
+type Positive = Fraction where not it.is_zero(), "must be more than 0"
+
+// What becomes of a course that the policy has no equivalent for.
+pub type Unlisted = refused | elective
+
+// The policy as the evaluator writes it.
+data PolicyFile is Json {
+  calendars: Map<Text, Positive>,
+  accepted_grades: List<Name>,
+  unlisted_courses: Unlisted = :refused,
+  requirements: List<RequirementLine>,
+  equivalents: List<EquivalentLine>,
+}
+
+data RequirementLine { name: Name, credits: Positive }
+data EquivalentLine { college: Name, course: Name, toward: List<Name> }
+
+pub data Requirement { name: Text, credits: Fraction }
+
+// What the policy says of a course. `toward` holds positions in the policy's requirements.
+pub data Equivalent { toward: List<Size> }
+
+// Identifies a course, however its college and code are capitalized or spaced.
+pub data CourseKey { college: Text, course: Text }
+
+pub fn CourseKey.of(college: Str, course: Str) -> CourseKey {
+  CourseKey { college: key(college), course: key(course) }
+}
+
+// "MATH 151" and "math151" have the same key.
+fn key(name: Str) -> Text {
+  var unspaced = ""
+  for letter in unicode.name_key(name).chars {
+    if not letter.is_space() { unspaced.push_char(letter) }
+  }
+
+  unspaced
+}
+
+pub type Policy {
+  pub readonly requirements: List<Requirement>,
+  ratios: Map<Text, Fraction>,
+  grade_ranks: Map<Text, Size>,
+  equivalents: Map<CourseKey, Equivalent>,
+  unlisted_courses: Unlisted,
+}
+
+// A policy that's well formed, but contradicts itself.
+pub data Inconsistent { message: Text }
+
+pub fn Policy.read(source: [u8]) -> Policy {
+  file = json.decode_strict<PolicyFile>(source)
+  _ = positions_by_key("calendar", file.calendars.keys())
+  positions = positions_by_key("requirement", file.requirements.map(line => line.name))
+
+  Policy {
+    requirements: file.requirements.map(line => Requirement {
+      name: line.name,
+      credits: line.credits,
+    }),
+    ratios: Map.of(file.calendars.entry_list(), entry => (key(entry.key), entry.value)),
+    grade_ranks: positions_by_key("grade", file.accepted_grades),
+    equivalents: read_equivalents(file, positions),
+    unlisted_courses: file.unlisted_courses,
+  }
+}
+
+// Finds where each name is in the list. Fails if two of them can't be told apart.
+fn positions_by_key(kind: Str, names: [Text]) -> Map<Text, Size> {
+  var positions = Map<Text, Size>()
+  for position, name in names {
+    if positions.has(key(name)) {
+      fail Inconsistent { message: "the {kind} \"{name}\" is listed twice" }
+    }
+
+    positions[key(name)] = position
+  }
+
+  positions
+}
+
+fn read_equivalents(file: PolicyFile, positions: Map<Text, Size>) -> Map<CourseKey, Equivalent> {
+  var equivalents = Map<CourseKey, Equivalent>()
+  for line in file.equivalents {
+    var toward = List<Size>()
+    for name in line.toward {
+      position = positions.get(key(name)) else fail Inconsistent {
+        message: "{line.college} {line.course} counts toward \"{name}\", which isn't a requirement",
+      }
+
+      toward.push_unique(position)
+    }
+
+    course = CourseKey.of(line.college, line.course)
+    if equivalents.has(course) {
+      fail Inconsistent { message: "the course {line.college} {line.course} is listed twice" }
+    }
+
+    equivalents[course] = Equivalent { toward }
+  }
+
+  equivalents
+}
+
+// What one credit on this calendar is worth at the receiving college.
+pub fn Policy.ratio(self, calendar: Str) -> Fraction? { @ratios.get(key(calendar)) }
+
+// The grade's place among the accepted ones, where 0 is the best. It's none if it isn't accepted.
+pub fn Policy.grade_rank(self, grade: Str) -> Size? { @grade_ranks.get(key(grade)) }
+
+// Returns none if the course doesn't transfer.
+pub fn Policy.equivalent(self, course: CourseKey) -> Equivalent? {
+  if @equivalents.get(course) is some(listed) { return listed }
+
+  match @unlisted_courses {
+    :refused => none
+    :elective => Equivalent { toward: [] }
+  }
+}

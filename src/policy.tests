@@ -1,0 +1,54 @@
+import ./samples { policy_text, policy_with }
+
+fn complaint(before: Str, after: Str) -> Text {
+  _ = Policy.read(policy_with(before, after)) catch e {
+    return match e {
+      json.Error(error) => error.public_message()
+      Inconsistent(problem) => problem.message
+    }
+  }
+
+  "accepted"
+}
+
+test "ratios, grades and equivalents are found, whatever their case and spacing" {
+  policy = Policy.read(policy_text())
+  expect policy.ratio("Quarter").map(ratio => "{ratio}") == "2/3"
+  expect policy.ratio("trimester") is none
+  expect policy.grade_rank("a") == 0 and policy.grade_rank("B-") == 4
+  expect policy.grade_rank("C-") is none
+
+  course = CourseKey.of("CASCADE", each("engl111", "ENGL  111", "ENGL\u{a0}111"))
+  expect policy.equivalent(course)?.toward == [0, 1]
+}
+
+test "a ratio that's a JSON number is read exactly" {
+  policy = Policy.read(policy_with(`"2/3"`, "0.66666666666666666667"))
+  expect policy.ratio("quarter").map(ratio => "{ratio}")
+    == "66666666666666666667/100000000000000000000"
+}
+
+test "an unlisted course transfers only if the policy says so" {
+  welding = CourseKey.of("Cascade", "WELD 100")
+  expect Policy.read(policy_text()).equivalent(welding) is none
+
+  lenient = policy_with(`"calendars"`, `"unlisted_courses": "elective", "calendars"`)
+  expect Policy.read(lenient).equivalent(welding)?.toward == []
+}
+
+test "a policy that contradicts itself is refused" {
+  expect complaint(`"quarter"`, `"Semester"`) == `the calendar "Semester" is listed twice`
+  expect complaint(`"P"`, `"a"`) == `the grade "a" is listed twice`
+  expect complaint(`"name": "Arts"`, `"name": "writing"`)
+    == `the requirement "writing" is listed twice`
+  expect complaint("MATH 152", "math151") == "the course Cascade math151 is listed twice"
+  expect complaint(`["Arts"]`, `["Art"]`)
+    == `Cascade MUSC 140 counts toward "Art", which isn't a requirement`
+}
+
+test "a bad value or a misspelled rule is refused" {
+  expect complaint(`"2/3"`, "0") == `"calendars.quarter": must be more than 0`
+  expect complaint(`"credits": 10`, `"credits": -10`).starts_with(`"requirements[2].credits": must`)
+  expect complaint(`"name": "Arts"`, `"name": " "`) == `"requirements[4].name": can't be blank`
+  expect complaint(`"calendars"`, `"unlisted": "elective", "calendars"`).contains("unlisted")
+}
