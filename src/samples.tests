@@ -9,3 +9,8 @@ pub fn policy_with(before: Str, after: Str) -> Text {
 
   policy_text().replace(before, after)
 }
+
+// A transcript that has these rows.
+pub fn transcript_of(rows: [Str]) -> Text {
+  "college,course,term,calendar,credits,grade\n{rows.join("\n")}"
+}
