@@ -1,4 +1,9 @@
 // The files in examples/, for the tests of several modules.
+import ./admission
+import ./ledger { Ledger }
+import ./policy { Policy }
+import ./transcript
+
 const policy_file: [u8] = embed "../examples/policy.json"
 
 pub fn policy_text() -> Text { policy_file.utf8_lossy() }
@@ -13,4 +18,10 @@ pub fn policy_with(before: Str, after: Str) -> Text {
 // A transcript that has these rows.
 pub fn transcript_of(rows: [Str]) -> Text {
   "college,course,term,calendar,credits,grade\n{rows.join("\n")}"
+}
+
+// A ledger for these rows of a transcript, with nothing applied yet.
+pub fn opened(policy: Str, rows: [Str]) -> Ledger {
+  rules = Policy.read(policy)
+  Ledger.open(admission.admit(rules, transcript.read(transcript_of(rows))), rules.requirements)
 }
