@@ -1,0 +1,60 @@
+// Evaluates a transcript. Nothing can be proved about the Python that routes the credit, so its
+// answer only takes effect by being posted to a Ledger.
+import ./admission { Course }
+import ./ledger { Ledger, Share }
+import ./policy { Policy }
+import ./router { Need, Offer, Router }
+import ./transcript { Attempt }
+
+// The router's answer broke a rule, which is a bug in the router.
+pub data BadRouting { reason: Text }
+
+pub fn evaluate(policy: Policy, attempts: [Attempt]) -> Ledger {
+  // Each attempt has one account, which holds exactly its converted credit.
+  claim if succeeds {
+    result.accounts.size == attempts.size and every at, account in result.accounts {
+      account.course.attempt == attempts[at] and admission.is_converted(policy, account.course)
+    }
+  }
+
+  claim if succeeds {
+    result.standings.map(standing => standing.requirement) == policy.requirements
+  }
+
+  courses = admission.admit(policy, attempts)
+  needs = policy.requirements.map(requirement => Need { credits: requirement.credits })
+  var books = Ledger.open(courses, policy.requirements)
+  for found in Router.route(courses.map(offer), needs) {
+    parts = books.scale.parts(found.credits)
+      else fail BadRouting { reason: "credit was cut finer than any amount in the input" }
+    books.post(Share { course: found.offer, requirement: found.need, parts }) catch bad {
+      fail BadRouting { reason: bad.reason }
+    }
+  }
+
+  if has_idle_credit(books) {
+    fail BadRouting { reason: "credit was left elective that a requirement needs" }
+  }
+
+  books
+}
+
+fn offer(course: Course) -> Offer {
+  match course.decision {
+    :accepted(equivalent) => Offer { credits: course.credits, toward: equivalent.toward }
+    :refused(_) => Offer { credits: course.credits, toward: [] }
+  }
+}
+
+// Whether some elective credit could go straight to a requirement that has a gap.
+fn has_idle_credit(books: Ledger) -> Bool {
+  for course, account in books.accounts {
+    if account.elective.is_zero() { continue }
+
+    for requirement, standing in books.standings {
+      if not standing.gap.is_zero() and books.may_serve(course, requirement) { return true }
+    }
+  }
+
+  false
+}

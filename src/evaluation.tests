@@ -1,0 +1,61 @@
+import ./fraction { Fraction }
+import ./router { Match }
+import ./samples { policy_text, transcript_of }
+
+fn evaluated(policy: Str, rows: [Str]) -> Ledger {
+  evaluate(Policy.read(policy), transcript.read(transcript_of(rows)))
+}
+
+// Lists each match, as in "ENGL 111 gives 3 to Writing".
+fn matches(policy: Str, rows: [Str]) -> List<Text> {
+  books = evaluated(policy, rows)
+  books.shares.map(share => {
+    course = books.accounts[share.course].course.attempt.course
+    requirement = books.standings[share.requirement].requirement.name
+    "{course} gives {books.scale.credits(share.parts)} to {requirement}"
+  })
+}
+
+const english = "Cascade,ENGL 111,2024-09,quarter,4.5,A"
+const long_english = "Cascade,ENGL 111,2024-09,quarter,7,A"
+const philosophy = "Cascade,PHIL 101,2025-01,quarter,5,B"
+
+test "a course goes to the first requirement that it satisfies" {
+  expect matches(policy_text(), [english]) == ["ENGL 111 gives 3 to Humanities"]
+}
+
+test "an earlier match is reassigned when that satisfies another requirement" {
+  expect matches(policy_text(), [english, philosophy])
+    == ["ENGL 111 gives 3 to Writing", "PHIL 101 gives 3 to Humanities"]
+}
+
+test "a course's surplus goes on to another requirement" {
+  expect matches(policy_text(), [long_english])
+    == ["ENGL 111 gives 3 to Humanities", "ENGL 111 gives 1 2/3 to Writing"]
+}
+
+test "credit isn't spent on a requirement that stays short, if it can satisfy a later one" {
+  policy = samples.policy_with(`"Humanities", "credits": 3`, `"Humanities", "credits": 6`)
+  expect matches(policy, [english]) == ["ENGL 111 gives 3 to Writing"]
+}
+
+test "an empty transcript has no matches" { expect matches(policy_text(), []).is_empty() }
+
+fn giving(credits: Str, need: Size) -> Match {
+  Match { offer: 0, need, credits: Fraction.read(credits) else panic("that's a number") }
+}
+
+// `answer_next` sets the router's next answer, so this doesn't run the Python.
+fn complaint_about(take answer: List<Match>) -> Text {
+  Router.route.answer_next(answer)
+  _ = evaluated(policy_text(), [english]) catch BadRouting(bad) { return bad.reason }
+  "accepted"
+}
+
+test "a wrong answer from the router is refused" {
+  expect complaint_about([giving("3", 0)]) == "accepted"
+  expect complaint_about([giving("3", 0), giving("3", 1)]).contains("more credit was spent")
+  expect complaint_about([giving("3", 2)]).contains("the policy doesn't allow it")
+  expect complaint_about([giving("1/7", 0)]).contains("cut finer")
+  expect complaint_about([giving("2", 0)]).contains("left elective")
+}

@@ -1,0 +1,1 @@
+"""Routes credit to requirements, in exact fractions."""
