@@ -4,11 +4,11 @@ import big { Nat }
 // A fraction of any size that isn't negative. It's only put in lowest terms to be printed.
 pub data Fraction { numerator: Nat, denominator: Nat } where not denominator.is_zero()
 
-pub fn Fraction.whole(number: u64) -> Fraction {
-  Fraction { numerator: Nat.from_u64(number), denominator: Nat.from_u64(1) }
-}
-
 pub fn Fraction.is_zero(self) -> Bool { @numerator.is_zero() }
+
+pub fn Fraction.is_whole(self) -> Bool {
+  quotient(@numerator, @denominator).mul(@denominator) == @numerator
+}
 
 pub fn Fraction.is_less_than(self, other: Fraction) -> Bool {
   @numerator.mul(other.denominator).compare(other.numerator.mul(@denominator)) < 0
@@ -25,6 +25,21 @@ pub fn Fraction.times(self, other: Fraction) -> Fraction {
 }
 
 fn power_of_ten(exponent: Size) -> Nat { Nat.from_u64(10).pow(exponent) }
+
+// Rounds to a number of decimal places, with halves going up. The denominator is a power of ten.
+pub fn Fraction.rounded(self, places: Size) -> Fraction {
+  denominator = power_of_ten(places)
+  two = Nat.from_u64(2)
+  doubled = @numerator.mul(denominator).mul(two)
+  Fraction { numerator: quotient(doubled.add(@denominator), @denominator.mul(two)), denominator }
+}
+
+// Prints the rounded value, such as 2.67.
+pub fn Fraction.to_fixed(self, places: Size) -> Text {
+  digits = "{@rounded(places).numerator}".pad_start(places + 1, '0')
+  point = digits.size - places
+  if places == 0 { digits } else { "{digits[..point]}.{digits[point..]}" }
+}
 
 // Reads a number such as 4 or 4.5.
 fn read_decimal(text: Str) -> Fraction? {

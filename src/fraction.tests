@@ -31,3 +31,14 @@ test "fractions are multiplied and compared exactly" {
   expect exactly("2/3").is_less_than(exactly("0.66666666666666666666666667"))
   expect not exactly("2/3").is_less_than(exactly("0.66666666666666666666666666"))
 }
+
+fn fixed(text: Str, places: Size) -> Text { exactly(text).to_fixed(places) }
+
+test fixed {
+  "8/3", 2   => "2.67"
+  "10/3", 1  => "3.3"
+  "5/2", 0   => "3"
+  "1/200", 2 => "0.01"
+  "1/201", 2 => "0.00"
+  "9.999", 2 => "10.00"
+}

@@ -1,0 +1,29 @@
+Satisfied
+  Requirement  Needs  Applied
+  Humanities   3      3
+  Writing      3      3
+  Calculus     10     10
+
+Remaining
+  Requirement  Needs  Applied       Short by
+  Lab science  9      8             1
+  Arts         3      2 2/3 (2.67)  1/3 (0.33)
+
+Courses
+  Course            Term     Grade  Earned         Converted     Where it went
+  Cascade ENGL 111  2024-09  A-     4 1/2 quarter  3             3 to Writing
+  Cascade MATH 151  2024-09  B      5 quarter      3 1/3 (3.33)  3 1/3 to Calculus
+  Cascade CHEM 161  2024-09  B+     4 quarter      2 2/3 (2.67)  2 2/3 to Lab science
+  Cascade PHIL 101  2025-01  B      5 quarter      3 1/3 (3.33)  3 to Humanities; 1/3 elective
+  Cascade MATH 152  2025-01  C+     5 quarter      3 1/3 (3.33)  3 1/3 to Calculus
+  Cascade CHEM 162  2025-01  B      4 quarter      2 2/3 (2.67)  2 2/3 to Lab science
+  Cascade MATH 153  2025-04  D      5 quarter      3 1/3 (3.33)  refused: grade isn't accepted
+  Cascade CHEM 163  2025-04  A      4 quarter      2 2/3 (2.67)  2 2/3 to Lab science
+  Cascade MUSC 140  2025-04  A      4 quarter      2 2/3 (2.67)  2 2/3 to Arts
+  Cascade MATH 153  2025-09  B-     5 quarter      3 1/3 (3.33)  3 1/3 to Calculus
+  Cascade WELD 100  2025-09  A      2 quarter      1 1/3 (1.33)  refused: no approved equivalent
+  Lakeside PED 100  2026-01  P      1 semester     1             1 elective
+
+Totals
+  Converted       Applied         Elective      Refused
+  32 2/3 (32.67)  26 2/3 (26.67)  1 1/3 (1.33)  4 2/3 (4.67)
