@@ -1,10 +1,11 @@
 {
   "calendars": { "semester": 1, "quarter": "2/3" },
   "accepted_grades": ["A", "A-", "B+", "B", "B-", "C+", "C", "P"],
+  "max_waiver": "1/3",
   "requirements": [
     { "name": "Humanities", "credits": 3 },
     { "name": "Writing", "credits": 3 },
-    { "name": "Calculus", "credits": 10 },
+    { "name": "Calculus", "credits": 10, "max_waiver": 0 },
     { "name": "Lab science", "credits": 9 },
     { "name": "Arts", "credits": 3 }
   ],

@@ -1,13 +1,13 @@
 Satisfied
-  Requirement  Needs  Applied
+  Requirement  Needs  Applied       Waived
   Humanities   3      3
   Writing      3      3
   Calculus     10     10
+  Arts         3      2 2/3 (2.67)  1/3 (0.33)
 
 Remaining
-  Requirement  Needs  Applied       Short by
-  Lab science  9      8             1
-  Arts         3      2 2/3 (2.67)  1/3 (0.33)
+  Requirement  Needs  Applied  Short by
+  Lab science  9      8        1
 
 Courses
   Course            Term     Grade  Earned         Converted     Where it went

@@ -2,7 +2,7 @@
 // answer only takes effect by being posted to a Ledger.
 import ./admission { Course }
 import ./ledger { Ledger, Share }
-import ./policy { Policy }
+import ./policy { Policy, Requirement }
 import ./router { Need, Offer, Router }
 import ./transcript { Attempt }
 
@@ -22,9 +22,8 @@ pub fn evaluate(policy: Policy, attempts: [Attempt]) -> Ledger {
   }
 
   courses = admission.admit(policy, attempts)
-  needs = policy.requirements.map(requirement => Need { credits: requirement.credits })
   var books = Ledger.open(courses, policy.requirements)
-  for found in Router.route(courses.map(offer), needs) {
+  for found in Router.route(courses.map(offer), policy.requirements.map(need)) {
     parts = books.scale.parts(found.credits)
       else fail BadRouting { reason: "credit was cut finer than any amount in the input" }
     books.post(Share { course: found.offer, requirement: found.need, parts }) catch bad {
@@ -44,6 +43,10 @@ fn offer(course: Course) -> Offer {
     :accepted(equivalent) => Offer { credits: course.credits, toward: equivalent.toward }
     :refused(_) => Offer { credits: course.credits, toward: [] }
   }
+}
+
+fn need(requirement: Requirement) -> Need {
+  Need { credits: requirement.credits, max_waiver: requirement.max_waiver }
 }
 
 // Whether some elective credit could go straight to a requirement that has a gap.

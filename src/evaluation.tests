@@ -39,6 +39,20 @@ test "credit isn't spent on a requirement that stays short, if it can satisfy a 
   expect matches(policy, [english]) == ["ENGL 111 gives 3 to Writing"]
 }
 
+fn english_worth(semester_credits: Str) -> Text {
+  "Cascade,ENGL 111,2024-09,semester,{semester_credits},A"
+}
+
+test "waivers are used if they satisfy another requirement" {
+  expect matches(policy_text(), [english_worth("5 1/3")])
+    == ["ENGL 111 gives 2 2/3 to Humanities", "ENGL 111 gives 2 2/3 to Writing"]
+}
+
+test "a waiver isn't created just to bring another requirement closer" {
+  expect matches(policy_text(), [english_worth("5")])
+    == ["ENGL 111 gives 3 to Humanities", "ENGL 111 gives 2 to Writing"]
+}
+
 test "an empty transcript has no matches" { expect matches(policy_text(), []).is_empty() }
 
 fn giving(credits: Str, need: Size) -> Match {

@@ -4,6 +4,10 @@ import big { Nat }
 // A fraction of any size that isn't negative. It's only put in lowest terms to be printed.
 pub data Fraction { numerator: Nat, denominator: Nat } where not denominator.is_zero()
 
+pub fn Fraction.zero() -> Fraction {
+  Fraction { numerator: Nat.zero(), denominator: Nat.from_u64(1) }
+}
+
 pub fn Fraction.is_zero(self) -> Bool { @numerator.is_zero() }
 
 pub fn Fraction.is_whole(self) -> Bool {

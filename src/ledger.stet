@@ -7,7 +7,7 @@ import ./policy { Requirement }
 import ./scale { Scale }
 
 pub data Account { course: Course, converted: Nat, applied: Nat, elective: Nat, refused: Nat }
-pub data Standing { requirement: Requirement, required: Nat, applied: Nat, gap: Nat }
+pub data Standing { requirement: Requirement, required: Nat, waivable: Nat, applied: Nat, gap: Nat }
 
 // Credit that one course gives to one requirement, each named by its position in the ledger.
 pub data Share { course: Size, requirement: Size, parts: Nat }
@@ -22,6 +22,7 @@ pub type Ledger {
   claim every account in @accounts { @scale.is_exactly(account.converted, account.course.credits) }
   claim every standing in @standings {
     @scale.is_exactly(standing.required, standing.requirement.credits)
+      and @scale.is_exactly(standing.waivable, standing.requirement.max_waiver)
   }
   // **All accounted for.** A course's credit is applied, elective or refused.
   claim every account in @accounts {
@@ -60,7 +61,9 @@ pub fn Ledger.open(courses: [Course], requirements: [Requirement]) -> Ledger {
   claim result.standings.map(standing => standing.requirement) == requirements
 
   scale = Scale.fitting(
-    courses.map(course => course.credits) + requirements.map(requirement => requirement.credits)
+    courses.map(course => course.credits)
+      + requirements.map(requirement => requirement.credits)
+      + requirements.map(requirement => requirement.max_waiver)
   )
 
   Ledger {
@@ -87,7 +90,8 @@ fn open_account(scale: Scale, course: Course) -> Account {
 
 fn open_standing(scale: Scale, requirement: Requirement) -> Standing {
   required = parts_of(scale, requirement.credits)
-  Standing { requirement, required, applied: Nat.zero(), gap: required }
+  waivable = parts_of(scale, requirement.max_waiver)
+  Standing { requirement, required, waivable, applied: Nat.zero(), gap: required }
 }
 
 pub table BadShare | reason: Str {

@@ -14,14 +14,17 @@ data PolicyFile is Json {
   calendars: Map<Text, Positive>,
   accepted_grades: List<Name>,
   unlisted_courses: Unlisted = :refused,
+  max_waiver: Fraction?,
   requirements: List<RequirementLine>,
   equivalents: List<EquivalentLine>,
 }
 
-data RequirementLine { name: Name, credits: Positive }
+data RequirementLine { name: Name, credits: Positive, max_waiver: Fraction? }
 data EquivalentLine { college: Name, course: Name, toward: List<Name> }
 
-pub data Requirement { name: Text, credits: Fraction }
+// A gap of up to `max_waiver` is waived.
+pub data Requirement { name: Text, credits: Fraction, max_waiver: Fraction }
+  where max_waiver.is_less_than(credits)
 
 // What the policy says of a course. `toward` holds positions in the policy's requirements.
 pub data Equivalent { toward: List<Size> }
@@ -60,10 +63,7 @@ pub fn Policy.read(source: [u8]) -> Policy {
   positions = positions_by_key("requirement", file.requirements.map(line => line.name))
 
   Policy {
-    requirements: file.requirements.map(line => Requirement {
-      name: line.name,
-      credits: line.credits,
-    }),
+    requirements: file.requirements.map(line => read_requirement(file, line)),
     ratios: Map.of(file.calendars.entry_list(), entry => (key(entry.key), entry.value)),
     grade_ranks: positions_by_key("grade", file.accepted_grades),
     equivalents: read_equivalents(file, positions),
@@ -83,6 +83,17 @@ fn positions_by_key(kind: Str, names: [Text]) -> Map<Text, Size> {
   }
 
   positions
+}
+
+fn read_requirement(file: PolicyFile, line: RequirementLine) -> Requirement {
+  max_waiver = line.max_waiver else file.max_waiver else Fraction.zero()
+  if not max_waiver.is_less_than(line.credits) {
+    fail Inconsistent {
+      message: "all of \"{line.name}\" could be waived, so give it a smaller max_waiver",
+    }
+  }
+
+  Requirement { name: line.name, credits: line.credits, max_waiver }
 }
 
 fn read_equivalents(file: PolicyFile, positions: Map<Text, Size>) -> Map<CourseKey, Equivalent> {

@@ -52,3 +52,8 @@ test "a bad value or a misspelled rule is refused" {
   expect complaint(`"name": "Arts"`, `"name": " "`) == `"requirements[4].name": can't be blank`
   expect complaint(`"calendars"`, `"unlisted": "elective", "calendars"`).contains("unlisted")
 }
+
+test "a waiver can't cover a whole requirement" {
+  expect complaint(`"max_waiver": "1/3"`, `"max_waiver": 3`)
+    == `all of "Humanities" could be waived, so give it a smaller max_waiver`
+}

@@ -8,15 +8,15 @@ const display_places = 2
 
 pub fn report(books: Ledger) -> Text {
   var satisfied = List<List<Text>>(), remaining = List<List<Text>>()
-  for standing in books.standings {
-    match judge(standing) {
-      :met => satisfied.push(requirement_row(books, standing))
+  for at, standing in books.standings {
+    match judge(books, at) {
+      :met | :waived => satisfied.push(requirement_row(books, standing))
       :short => remaining.push(requirement_row(books, standing))
     }
   }
 
   [
-    section("Satisfied", ["Requirement", "Needs", "Applied"], satisfied),
+    section("Satisfied", ["Requirement", "Needs", "Applied", "Waived"], satisfied),
     section("Remaining", ["Requirement", "Needs", "Applied", "Short by"], remaining),
     section(
       "Courses",
@@ -44,6 +44,7 @@ fn with_decimal(books: Ledger, parts: Nat) -> Text {
   if credits.is_whole() { "{credits}" } else { "{credits} ({credits.to_fixed(display_places)})" }
 }
 
+// The last cell is the gap, which is what was waived if the requirement is satisfied.
 fn requirement_row(books: Ledger, standing: Standing) -> List<Text> {
   var row: List<Text> = [
     standing.requirement.name,

@@ -3,7 +3,7 @@ from fractions import Fraction
 
 import stet
 from routing.flow import Course
-from routing.priorities import best_matches
+from routing.priorities import Requirement, best_matches
 
 
 def from_stet(amount: stet.Fraction) -> Fraction:
@@ -18,5 +18,6 @@ def route(offers: list[stet.Offer], needs: list[stet.Need]) -> list[stet.Match]:
     courses = [
         Course(number, from_stet(offer.credits), frozenset(offer.toward)) for number, offer in enumerate(offers)
     ]
-    matches = best_matches(courses, [from_stet(need.credits) for need in needs])
+    requirements = [Requirement(from_stet(need.credits), from_stet(need.max_waiver)) for need in needs]
+    matches = best_matches(courses, requirements)
     return [stet.Match(offer, need, to_stet(credits)) for (offer, need), credits in sorted(matches.items())]

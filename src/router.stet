@@ -5,7 +5,7 @@ import ./fraction { Fraction }
 pub data Offer { credits: Fraction, toward: List<Size> }
 
 // What a requirement asks for. An earlier need has priority over a later one.
-pub data Need { credits: Fraction }
+pub data Need { credits: Fraction, max_waiver: Fraction }
 
 pub data Match { offer: Size, need: Size, credits: Fraction }
 

@@ -35,3 +35,31 @@ pub fn Scale.credits(self, parts: Nat) -> Fraction {
 
   Fraction { numerator: parts, denominator: @parts_per_credit }
 }
+
+pub proof fn keeps_order(
+  scale: Scale,
+  low: Fraction,
+  low_parts: Nat,
+  high: Fraction,
+  high_parts: Nat,
+) {
+  require scale.is_exactly(low_parts, low), scale.is_exactly(high_parts, high)
+  require low.is_less_than(high)
+  claim low_parts.value() < high_parts.value()
+
+  spec size = scale.parts_per_credit.value()
+  spec common = low.denominator.value() * high.denominator.value()
+  prove low_parts.value() * common == low.numerator.value() * high.denominator.value() * size
+  prove high_parts.value() * common == high.numerator.value() * low.denominator.value() * size
+  multiplying_keeps_order(
+    low.numerator.value() * high.denominator.value(),
+    high.numerator.value() * low.denominator.value(),
+    size,
+  )
+  multiplying_keeps_order(low_parts.value(), high_parts.value(), common)
+}
+
+proof fn multiplying_keeps_order(a: Int, b: Int, factor: Int) {
+  require factor > 0
+  claim (a < b) == (a * factor < b * factor)
+}
