@@ -1,6 +1,7 @@
 {
   "calendars": { "semester": 1, "quarter": "2/3" },
   "accepted_grades": ["A", "A-", "B+", "B", "B-", "C+", "C", "P"],
+  "may_split": true,
   "max_waiver": "1/3",
   "requirements": [
     { "name": "Humanities", "credits": 3 },

@@ -40,8 +40,12 @@ pub fn evaluate(policy: Policy, attempts: [Attempt]) -> Ledger {
 
 fn offer(course: Course) -> Offer {
   match course.decision {
-    :accepted(equivalent) => Offer { credits: course.credits, toward: equivalent.toward }
-    :refused(_) => Offer { credits: course.credits, toward: [] }
+    :accepted(equivalent) => Offer {
+      credits: course.credits,
+      toward: equivalent.toward,
+      may_split: equivalent.may_split,
+    }
+    :refused(_) => Offer { credits: course.credits, toward: [], may_split: false }
   }
 }
 

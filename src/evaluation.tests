@@ -39,6 +39,15 @@ test "credit isn't spent on a requirement that stays short, if it can satisfy a 
   expect matches(policy, [english]) == ["ENGL 111 gives 3 to Writing"]
 }
 
+test "the surplus of a course that may not be split stays elective" {
+  (before, after) =
+    each((`"may_split": true,`, ""), (`"ENGL 111",`, `"ENGL 111", "may_split": false,`))
+  policy = samples.policy_with(before, after)
+  expect matches(policy, [long_english]) == ["ENGL 111 gives 3 to Humanities"]
+  expect matches(policy, [long_english, philosophy])
+    == ["ENGL 111 gives 3 to Writing", "PHIL 101 gives 3 to Humanities"]
+}
+
 fn english_worth(semester_credits: Str) -> Text {
   "Cascade,ENGL 111,2024-09,semester,{semester_credits},A"
 }

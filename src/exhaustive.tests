@@ -8,7 +8,7 @@ import ./transcript
 import ./verdict { judge }
 
 data Goal { thirds: Int, waivable_thirds: Int }
-data Class { quarter_credits: Int, toward: List<Int> }
+data Class { thirds: Int, toward: List<Int>, may_split: Bool }
 data World { goals: List<Goal>, classes: List<Class> }
 
 fn random_world(edit rng: random.Rng) -> World {
@@ -18,13 +18,15 @@ fn random_world(edit rng: random.Rng) -> World {
     world.goals.push(Goal { thirds, waivable_thirds: rng.below(min(thirds, 3)) })
   }
 
-  for _ in 0..1 + rng.below(6) {
+  splits_in_three = rng.below(4)
+  for _ in 0..1 + rng.below(7) {
     var toward = List<Int>()
     for goal in 0..world.goals.size {
       if rng.below(5) < 3 { toward.push(goal) }
     }
 
-    world.classes.push(Class { quarter_credits: 1 + rng.below(3), toward })
+    may_split = rng.below(3) < splits_in_three
+    world.classes.push(Class { thirds: 1 + rng.below(6), toward, may_split })
   }
 
   world
@@ -60,7 +62,8 @@ fn merit(world: World, totals: [Int]) -> List<Int> {
 fn expected(world: World) -> List<Text> {
   var outcomes = Set.of([List.filled(world.goals.size, 0)])
   for class in world.classes {
-    for _ in 0..2 * class.quarter_credits { outcomes = with_lump(world, outcomes, 1, class.toward) }
+    (lumps, thirds) = if class.may_split { (class.thirds, 1) } else { (1, class.thirds) }
+    for _ in 0..lumps { outcomes = with_lump(world, outcomes, thirds, class.toward) }
   }
 
   all = outcomes.keys()
@@ -88,7 +91,7 @@ fn policy_json(world: World) -> Text {
   equivalents = List.filled_by(world.classes.size, at => {
     class = world.classes[at]
     toward = class.toward.map(goal => "\"R{goal}\"").join(", ")
-    "\{\"college\": \"X\", \"course\": \"C{at}\", \"toward\": [{toward}]}"
+    "\{\"college\": \"X\", \"course\": \"C{at}\", \"toward\": [{toward}], \"may_split\": {class.may_split}}"
   })
 
   """
@@ -101,13 +104,17 @@ fn policy_json(world: World) -> Text {
 
 fn actual(world: World) -> List<Text> {
   rows = List.filled_by(world.classes.size, at => {
-    "X,C{at},2025-01,quarter,{world.classes[at].quarter_credits},A"
+    "X,C{at},2025-01,quarter,{world.classes[at].thirds}/2,A"
   })
 
   attempts = transcript.read(transcript_of(rows.map(row => row[..])))
   books = evaluation.evaluate(Policy.read(policy_json(world)), attempts)
-  expect "{books.scale.parts_per_credit}" == "3"
-  List.filled_by(world.goals.size, at => "{books.standings[at].applied} {judge(books, at).name}")
+  List.filled_by(world.goals.size, at => {
+    applied = books.standings[at].applied.to_u64() else panic("it's small")
+    parts_per_credit = books.scale.parts_per_credit.to_u64() else panic("it's small")
+    expect applied * 3 % parts_per_credit == 0
+    "{applied * 3 / parts_per_credit} {judge(books, at).name}"
+  })
 }
 
 test "no other way of handing out the credit is better" (seed: u64) {

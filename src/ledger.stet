@@ -46,6 +46,14 @@ pub type Ledger {
       and @accounts[share.course].course.decision is :accepted(equivalent)
       and equivalent.toward.has(share.requirement)
   }
+  // **Kept whole.** A course that may not be split serves one requirement at most.
+  claim every one in @shares {
+    every other in @shares {
+      if one.course == other.course and one.requirement != other.requirement {
+        @accounts[one.course].course.decision is :accepted(equivalent) and equivalent.may_split
+      }
+    }
+  }
 
 pub spec fn given_by(shares: [Share], course: Int) -> Int {
   shares.sum(share => if share.course == course { share.parts.value() } else { 0 })
@@ -100,11 +108,15 @@ pub table BadShare | reason: Str {
   overfilled       | "more credit was applied than a requirement needs"
 }
 
-// Whether the policy lets this course give credit to this requirement.
+// Whether the policy lets this course give credit to this requirement, given where its other
+// credit has gone.
 pub fn Ledger.may_serve(self, course: Size, requirement: Size) -> Bool {
   account = @accounts.get(course) else return false
   :accepted(equivalent) = account.course.decision else return false
-  requirement < @standings.size and equivalent.toward.has(requirement)
+  if requirement >= @standings.size or not equivalent.toward.has(requirement) { return false }
+
+  equivalent.may_split
+    or @shares.all(share => share.course != course or share.requirement == requirement)
 }
 
 // Applies some of a course's elective credit to a requirement.

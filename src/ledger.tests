@@ -48,3 +48,10 @@ test "credit can't go where it isn't approved, or come from a refused course" {
   (course, requirement) = each((philosophy, writing), (failed_math, calculus), (3, 0), (0, 5))
   expect ledger.post(thirds(course, requirement, 1)) fails :not_allowed
 }
+
+test "a course that may not be split can't serve a second requirement" {
+  var ledger = three_courses(samples.policy_with(`"may_split": true`, `"may_split": false`))
+  ledger.post(thirds(english, writing, 8))
+  expect ledger.post(thirds(english, humanities, 1)) fails :not_allowed
+  expect ledger.post(thirds(english, writing, 1)) succeeds
+}

@@ -14,20 +14,22 @@ data PolicyFile is Json {
   calendars: Map<Text, Positive>,
   accepted_grades: List<Name>,
   unlisted_courses: Unlisted = :refused,
+  may_split: Bool = false,
   max_waiver: Fraction?,
   requirements: List<RequirementLine>,
   equivalents: List<EquivalentLine>,
 }
 
 data RequirementLine { name: Name, credits: Positive, max_waiver: Fraction? }
-data EquivalentLine { college: Name, course: Name, toward: List<Name> }
+data EquivalentLine { college: Name, course: Name, toward: List<Name>, may_split: Bool? }
 
 // A gap of up to `max_waiver` is waived.
 pub data Requirement { name: Text, credits: Fraction, max_waiver: Fraction }
   where max_waiver.is_less_than(credits)
 
-// What the policy says of a course. `toward` holds positions in the policy's requirements.
-pub data Equivalent { toward: List<Size> }
+// What the policy says of a course. `toward` holds positions in the policy's requirements. A
+// course that may be split can serve several of them.
+pub data Equivalent { toward: List<Size>, may_split: Bool }
 
 // Identifies a course, however its college and code are capitalized or spaced.
 pub data CourseKey { college: Text, course: Text }
@@ -113,7 +115,7 @@ fn read_equivalents(file: PolicyFile, positions: Map<Text, Size>) -> Map<CourseK
       fail Inconsistent { message: "the course {line.college} {line.course} is listed twice" }
     }
 
-    equivalents[course] = Equivalent { toward }
+    equivalents[course] = Equivalent { toward, may_split: line.may_split else file.may_split }
   }
 
   equivalents
@@ -131,6 +133,6 @@ pub fn Policy.equivalent(self, course: CourseKey) -> Equivalent? {
 
   match @unlisted_courses {
     :refused => none
-    :elective => Equivalent { toward: [] }
+    :elective => Equivalent { toward: [], may_split: false }
   }
 }

@@ -16,7 +16,8 @@ def to_stet(amount: Fraction) -> stet.Fraction:
 
 def route(offers: list[stet.Offer], needs: list[stet.Need]) -> list[stet.Match]:
     courses = [
-        Course(number, from_stet(offer.credits), frozenset(offer.toward)) for number, offer in enumerate(offers)
+        Course(number, from_stet(offer.credits), frozenset(offer.toward), offer.may_split)
+        for number, offer in enumerate(offers)
     ]
     requirements = [Requirement(from_stet(need.credits), from_stet(need.max_waiver)) for need in needs]
     matches = best_matches(courses, requirements)

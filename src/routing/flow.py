@@ -8,6 +8,10 @@ class Course(NamedTuple):
     number: int
     credits: Fraction
     toward: frozenset[int]
+    may_split: bool
+
+    def is_like(self, other):
+        return self._replace(number=other.number) == other
 
 
 class Flow:

@@ -1,8 +1,10 @@
 """Decides which requirements get the credit when there isn't enough for all of them."""
 from fractions import Fraction
+from math import lcm
 from typing import NamedTuple
 
 from .flow import Flow
+from .search import Search
 
 
 class Requirement(NamedTuple):
@@ -13,27 +15,44 @@ class Requirement(NamedTuple):
 class Plan:
     """The totals promised to requirements so far. Which courses make up each total stays open until the end."""
 
-    def __init__(self, courses):
+    def __init__(self, courses, requirements):
         self.courses = courses
+        self.search = Search()
         self.promises = {}
         self.matches = {}
+
+        # Every total that a best plan has is a whole number of steps.
+        amounts = [course.credits for course in courses] + [amount for each in requirements for amount in each]
+        self.step = Fraction(1, lcm(*(amount.denominator for amount in amounts)))
 
     def promise(self, requirement, total):
         """Promises a total, if that can be done without breaking an earlier promise."""
         promises = {**self.promises, requirement: total}
-        flow = Flow(self.courses)
-        if not flow.fill(promises):
+        matches = self.search.cover(self.courses, promises)
+        if matches is None:
             return False
-        self.promises, self.matches = promises, flow.matches()
+        self.promises, self.matches = promises, matches
         return True
 
     def promise_most(self, requirement, limit):
         """Promises the largest total that it can, up to `limit`."""
+        # Ask for one step more, and then for all that the placement which allowed it can give. Showing that no
+        # placement can do better is the slow part, and this way it happens only once.
         total = self.promises.get(requirement, 0)
-        if total < limit:
-            flow = Flow(self.courses)
+        while total < limit and self.promise(requirement, total + self.step):
+            flow = Flow(self._as_placed(requirement))
             flow.fill(self.promises)
-            self.promise(requirement, total + flow.send(requirement, limit - total))
+            total += self.step + flow.send(requirement, limit - total - self.step)
+            self.promises[requirement], self.matches = total, flow.matches()
+
+    def _as_placed(self, requirement):
+        """The courses, with each that can't be split tied to where it is now, or if it's unused, to `requirement`."""
+        places = {course: place for course, place in self.matches}
+        return [
+            course if course.may_split
+            else course._replace(toward=course.toward & {places.get(course.number, requirement)})
+            for course in self.courses
+        ]
 
 
 def best_matches(courses, requirements):
@@ -41,7 +60,7 @@ def best_matches(courses, requirements):
 
     Each round below matters more than all those after it. Within a round, an earlier requirement has priority.
     """
-    plan = Plan(courses)
+    plan = Plan(courses, requirements)
 
     # Satisfy requirements, with waivers if need be.
     satisfied, short = [], []
