@@ -1,6 +1,7 @@
 {
   "calendars": { "semester": 1, "quarter": "2/3" },
   "accepted_grades": ["A", "A-", "B+", "B", "B-", "C+", "C", "P"],
+  "repeats": "best_grade",
   "may_split": true,
   "max_waiver": "1/3",
   "requirements": [
@@ -12,7 +13,10 @@
   ],
   "equivalents": [
     { "college": "Cascade", "course": "ENGL 111", "toward": ["Humanities", "Writing"] },
-    { "college": "Cascade", "course": "PHIL 101", "toward": ["Humanities"] },
+    {
+      "college": "Cascade", "course": "PHIL 101", "toward": ["Humanities"],
+      "same_as": [{ "college": "Lakeside", "course": "PHI 100" }]
+    },
     { "college": "Cascade", "course": "MATH 151", "toward": ["Calculus"] },
     { "college": "Cascade", "course": "MATH 152", "toward": ["Calculus"] },
     { "college": "Cascade", "course": "MATH 153", "toward": ["Calculus"] },
@@ -20,6 +24,6 @@
     { "college": "Cascade", "course": "CHEM 162", "toward": ["Lab science"] },
     { "college": "Cascade", "course": "CHEM 163", "toward": ["Lab science"] },
     { "college": "Cascade", "course": "MUSC 140", "toward": ["Arts"] },
-    { "college": "Lakeside", "course": "PED 100", "toward": [] }
+    { "college": "Lakeside", "course": "PED 100", "toward": [], "times": 2 }
   ]
 }

@@ -23,7 +23,8 @@ Courses
   Cascade MATH 153  2025-09  B-     5 quarter      3 1/3 (3.33)  3 1/3 to Calculus
   Cascade WELD 100  2025-09  A      2 quarter      1 1/3 (1.33)  refused: no approved equivalent
   Lakeside PED 100  2026-01  P      1 semester     1             1 elective
+  Lakeside PHI 100  2026-01  C      3 semester     3             refused: repeat of a course that already counts
 
 Totals
   Converted       Applied         Elective      Refused
-  32 2/3 (32.67)  26 2/3 (26.67)  1 1/3 (1.33)  4 2/3 (4.67)
+  35 2/3 (35.67)  26 2/3 (26.67)  1 1/3 (1.33)  7 2/3 (7.67)

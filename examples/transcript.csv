@@ -11,3 +11,4 @@ Cascade,MUSC 140,2025-04,quarter,4,A
 Cascade,MATH 153,2025-09,quarter,5,B-
 Cascade,WELD 100,2025-09,quarter,2,A
 Lakeside,PED 100,2026-01,semester,1,P
+Lakeside,PHI 100,2026-01,semester,3,C

@@ -1,4 +1,4 @@
-import ./samples { policy_text, transcript_of }
+import ./samples { policy_text, policy_with, transcript_of }
 import ./transcript
 
 // Each row's converted credit, or the reason that it's refused.
@@ -25,4 +25,57 @@ test outcome {
 
 test "a calendar with no ratio isn't guessed at" {
   expect outcome("Cascade,MATH 151,2024-09,trimester,5,B") fails UnknownCalendar { .. }
+}
+
+fn preferring(rule: Str) -> Text { policy_with("best_grade", rule) }
+
+test "the policy says which attempt counts, whatever the order of the rows" {
+  rows: List<Str> = [
+    "Cascade,MATH 151,2025-09,quarter,3,B",
+    "Cascade,math151,2025-01,quarter,3,A",
+    "Cascade,MATH 151,2024-09,quarter,3,C",
+  ]
+  expect outcomes(preferring("latest"), rows) == ["2", "repeat", "repeat"]
+  expect outcomes(preferring("best_grade"), rows) == ["repeat", "2", "repeat"]
+  expect outcomes(preferring("first"), rows) == ["repeat", "repeat", "2"]
+}
+
+test "of equal grades the later counts, and in one term the lower row is the later" {
+  fall = "Cascade,MATH 151,2025-09,quarter,3,B"
+  winter = "Cascade,MATH 151,2025-01,quarter,3,B"
+  expect outcomes(preferring("best_grade"), [fall, winter]) == ["2", "repeat"]
+  expect outcomes(preferring(each("best_grade", "latest")), [fall, fall]) == ["repeat", "2"]
+  expect outcomes(preferring("first"), [fall, fall]) == ["2", "repeat"]
+}
+
+test "an attempt that earns nothing doesn't push out one that does" {
+  rows: List<Str> = [
+    "Cascade,MATH 151,2024-09,quarter,3,F",
+    "Cascade,MATH 151,2025-01,quarter,3,C",
+    "Cascade,MATH 151,2025-04,quarter,0,A",
+    "Cascade,MATH 151,2025-09,quarter,3,W",
+  ]
+  expect outcomes(preferring(each("best_grade", "first", "latest")), rows)
+    == ["grade", "2", "no_credit", "grade"]
+}
+
+test "a repeatable course counts up to its limit" {
+  row = "Lakeside,PED 100,2025-01,semester,1,P"
+  expect outcomes(preferring("first"), [row, row, row]) == ["1", "1", "repeat"]
+}
+
+test "the same course at two colleges is a repeat, but two parts of a sequence aren't" {
+  expect outcomes(policy_text(), [
+    "Cascade,PHIL 101,2024-09,quarter,3,B",
+    "Lakeside,PHI 100,2025-09,semester,3,A",
+    "Cascade,MATH 151,2024-09,quarter,3,B",
+    "Cascade,MATH 152,2025-01,quarter,3,B",
+  ]) == ["repeat", "3", "2", "2"]
+}
+
+test "an unlisted elective counts once" {
+  lenient = policy_with(`"calendars"`, `"unlisted_courses": "elective", "calendars"`)
+  welding = "Cascade,WELD 100,2025-01,quarter,3,A"
+  pottery = "Cascade,ART 130,2025-01,quarter,3,A"
+  expect outcomes(lenient, [welding, pottery, welding]) == ["repeat", "2", "2"]
 }

@@ -21,6 +21,10 @@ pub fn evaluate(policy: Policy, attempts: [Attempt]) -> Ledger {
     result.standings.map(standing => standing.requirement) == policy.requirements
   }
 
+  claim if succeeds {
+    admission.are_rightly_decided(policy, result.accounts.map(account => account.course))
+  }
+
   courses = admission.admit(policy, attempts)
   var books = Ledger.open(courses, policy.requirements)
   for found in Router.route(courses.map(offer), policy.requirements.map(need)) {

@@ -6,6 +6,11 @@ import ./fraction { Fraction }
 pub type Name = Text where not it.is_blank(), "can't be blank"
 type Positive = Fraction where not it.is_zero(), "must be more than 0"
 
+type Times = Int where it >= 1
+
+// Which attempts count, when a course was passed more often than it may count.
+pub type Repeats = best_grade | first | latest
+
 // What becomes of a course that the policy has no equivalent for.
 pub type Unlisted = refused | elective
 
@@ -14,6 +19,7 @@ data PolicyFile is Json {
   calendars: Map<Text, Positive>,
   accepted_grades: List<Name>,
   unlisted_courses: Unlisted = :refused,
+  repeats: Repeats = :best_grade,
   may_split: Bool = false,
   max_waiver: Fraction?,
   requirements: List<RequirementLine>,
@@ -21,15 +27,28 @@ data PolicyFile is Json {
 }
 
 data RequirementLine { name: Name, credits: Positive, max_waiver: Fraction? }
-data EquivalentLine { college: Name, course: Name, toward: List<Name>, may_split: Bool? }
+data CourseName { college: Name, course: Name }
+
+data EquivalentLine {
+  college: Name,
+  course: Name,
+  toward: List<Name>,
+  may_split: Bool?,
+  times: Times = 1,
+  same_as: List<CourseName> = [],
+}
 
 // A gap of up to `max_waiver` is waived.
 pub data Requirement { name: Text, credits: Fraction, max_waiver: Fraction }
   where max_waiver.is_less_than(credits)
 
-// What the policy says of a course. `toward` holds positions in the policy's requirements. A
-// course that may be split can serve several of them.
-pub data Equivalent { toward: List<Size>, may_split: Bool }
+// What the policy says of a course. Attempts that have equal Equivalents are repeats of each other.
+pub data Equivalent {
+  course: CourseKey,   // the first of its names, if it has several
+  toward: List<Size>,  // positions in the policy's requirements
+  may_split: Bool,     // whether it can serve more than one of them
+  times: Times,        // how many attempts can count
+}
 
 // Identifies a course, however its college and code are capitalized or spaced.
 pub data CourseKey { college: Text, course: Text }
@@ -50,6 +69,7 @@ fn key(name: Str) -> Text {
 
 pub type Policy {
   pub readonly requirements: List<Requirement>,
+  pub readonly repeats: Repeats,
   ratios: Map<Text, Fraction>,
   grade_ranks: Map<Text, Size>,
   equivalents: Map<CourseKey, Equivalent>,
@@ -66,6 +86,7 @@ pub fn Policy.read(source: [u8]) -> Policy {
 
   Policy {
     requirements: file.requirements.map(line => read_requirement(file, line)),
+    repeats: file.repeats,
     ratios: Map.of(file.calendars.entry_list(), entry => (key(entry.key), entry.value)),
     grade_ranks: positions_by_key("grade", file.accepted_grades),
     equivalents: read_equivalents(file, positions),
@@ -101,24 +122,30 @@ fn read_requirement(file: PolicyFile, line: RequirementLine) -> Requirement {
 fn read_equivalents(file: PolicyFile, positions: Map<Text, Size>) -> Map<CourseKey, Equivalent> {
   var equivalents = Map<CourseKey, Equivalent>()
   for line in file.equivalents {
-    var toward = List<Size>()
-    for name in line.toward {
-      position = positions.get(key(name)) else fail Inconsistent {
-        message: "{line.college} {line.course} counts toward \"{name}\", which isn't a requirement",
+    equivalent = Equivalent {
+      course: CourseKey.of(line.college, line.course),
+      toward: find_requirements(line, positions),
+      may_split: line.may_split else file.may_split,
+      times: line.times,
+    }
+
+    for name in [CourseName { college: line.college, course: line.course }] + line.same_as {
+      course = CourseKey.of(name.college, name.course)
+      if equivalents.has(course) {
+        fail Inconsistent { message: "the course {name.college} {name.course} is listed twice" }
       }
 
-      toward.push_unique(position)
+      equivalents[course] = equivalent
     }
-
-    course = CourseKey.of(line.college, line.course)
-    if equivalents.has(course) {
-      fail Inconsistent { message: "the course {line.college} {line.course} is listed twice" }
-    }
-
-    equivalents[course] = Equivalent { toward, may_split: line.may_split else file.may_split }
   }
 
   equivalents
+}
+
+fn find_requirements(line: EquivalentLine, positions: Map<Text, Size>) -> List<Size> {
+  line.toward.map(name => positions.get(key(name)) else fail Inconsistent {
+    message: "{line.college} {line.course} counts toward \"{name}\", which isn't a requirement",
+  })
 }
 
 // What one credit on this calendar is worth at the receiving college.
@@ -133,6 +160,6 @@ pub fn Policy.equivalent(self, course: CourseKey) -> Equivalent? {
 
   match @unlisted_courses {
     :refused => none
-    :elective => Equivalent { toward: [], may_split: false }
+    :elective => Equivalent { course, toward: [], may_split: false, times: 1 }
   }
 }

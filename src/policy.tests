@@ -42,6 +42,7 @@ test "a policy that contradicts itself is refused" {
   expect complaint(`"name": "Arts"`, `"name": "writing"`)
     == `the requirement "writing" is listed twice`
   expect complaint("MATH 152", "math151") == "the course Cascade math151 is listed twice"
+  expect complaint("PHI 100", "PED 100") == "the course Lakeside PED 100 is listed twice"
   expect complaint(`["Arts"]`, `["Art"]`)
     == `Cascade MUSC 140 counts toward "Art", which isn't a requirement`
 }
