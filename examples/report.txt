@@ -9,6 +9,12 @@ Remaining
   Requirement  Needs  Applied  Short by
   Lab science  9      8        1
 
+Where rounding each course would mislead
+  Requirement  Rounded to     Looks like     Effect
+  Calculus     2 places       9.99 of 10.00  invents a gap
+  Lab science  whole credits  9 of 9         hides a gap of 1
+  Arts         whole credits  3 of 3         hides a gap of 1/3
+
 Courses
   Course            Term     Grade  Earned         Converted     Where it went
   Cascade ENGL 111  2024-09  A-     4 1/2 quarter  3             3 to Writing

@@ -2,6 +2,7 @@
 import big { Nat }
 import unicode
 import ./ledger { Account, Ledger, Standing }
+import ./rounding
 import ./verdict { judge }
 
 const display_places = 2
@@ -18,6 +19,11 @@ pub fn report(books: Ledger) -> Text {
   [
     section("Satisfied", ["Requirement", "Needs", "Applied", "Waived"], satisfied),
     section("Remaining", ["Requirement", "Needs", "Applied", "Short by"], remaining),
+    section(
+      "Where rounding each course would mislead",
+      ["Requirement", "Rounded to", "Looks like", "Effect"],
+      rounding_rows(books),
+    ),
     section(
       "Courses",
       ["Course", "Term", "Grade", "Earned", "Converted", "Where it went"],
@@ -53,6 +59,25 @@ fn requirement_row(books: Ledger, standing: Standing) -> List<Text> {
   ]
   if not standing.gap.is_zero() { row.push(with_decimal(books, standing.gap)) }
   row
+}
+
+fn rounding_rows(books: Ledger) -> List<List<Text>> {
+  var rows = List<List<Text>>()
+  for at, standing in books.standings {
+    illusion = rounding.find_illusion(books, at, display_places) else continue
+    places = illusion.places
+    rows.push([
+      standing.requirement.name,
+      if places == 0 { "whole credits" } else { places.with_noun("place", "places") },
+      "{illusion.credits.to_fixed(places)} of {illusion.required.to_fixed(places)}",
+      match illusion.effect {
+        :hides_gap => "hides a gap of {exact(books, standing.gap)}"
+        :invents_gap => "invents a gap"
+      },
+    ])
+  }
+
+  rows
 }
 
 fn course_rows(books: Ledger) -> List<List<Text>> {
