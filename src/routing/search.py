@@ -4,7 +4,7 @@ That's as hard as bin covering, so this is a search. A flow, which may split any
 splits a course that it mustn't, the search tries one course in and out of one requirement, and asks again.
 """
 import sys
-from collections import Counter, defaultdict
+from collections import Counter, defaultdict, deque
 
 from .bounds import is_hopeless
 from .flow import Flow
@@ -79,23 +79,28 @@ class Search:
 def place_forced(courses, targets):
     """Places each course that has just one use left. Returns the courses and targets that remain, and the matches."""
     targets = {requirement: target for requirement, target in targets.items() if target}
-    matches = {}
-    while True:
-        remaining = []
-        for course in courses:
-            toward = frozenset(requirement for requirement in course.toward if requirement in targets)
-            if len(toward) > 1:
-                remaining.append(course._replace(toward=toward))
-            elif toward:
-                (requirement,) = toward
-                matches[course.number, requirement] = min(course.credits, targets[requirement])
-                targets[requirement] -= matches[course.number, requirement]
-                if not targets[requirement]:
-                    del targets[requirement]
+    uses = {course.number: targets.keys() & course.toward for course in courses}
+    candidates = defaultdict(list)
+    for course in courses:
+        for requirement in uses[course.number]:
+            candidates[requirement].append(course)
 
-        if len(remaining) == len(courses):
-            return remaining, targets, matches
-        courses = remaining
+    matches = {}
+    waiting = deque(courses)
+    while waiting:
+        course = waiting.popleft()
+        if len(uses[course.number]) == 1:
+            requirement = uses[course.number].pop()
+            matches[course.number, requirement] = credits = min(course.credits, targets[requirement])
+            targets[requirement] -= credits
+            if not targets[requirement]:
+                del targets[requirement]
+                for other in candidates[requirement]:
+                    uses[other.number].discard(requirement)
+                    waiting.append(other)
+
+    remaining = [course._replace(toward=frozenset(uses[course.number])) for course in courses if uses[course.number]]
+    return remaining, targets, matches
 
 
 def independent_groups(courses, targets):
