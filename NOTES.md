@@ -4,6 +4,7 @@
 - **Which requirement wins when there isn't credit for all?** The spec doesn't say. The one that the policy lists first does, even if giving it up would satisfy two later ones.
 - **Does a failed retake cancel an earlier pass?** It doesn't. Only attempts with an accepted grade compete under the repeat rule.
 - **May a waiver free credit for another requirement?** Only if that other requirement is then satisfied too. A waiver is never created just to bring another requirement closer.
+- **Is there a limit on waivers in all?** There isn't. Each requirement has its own limit, so several can be waived at once.
 
 ## Rules that must always hold
 1. All of a course's converted credit is accounted for, exactly, as applied, elective or refused.
@@ -13,3 +14,14 @@
 5. A requirement is judged on exact credit, never on a rounded figure.
 6. A gap is waived only within the policy's limit, and every waiver is shown.
 7. A student isn't left short by a poor match. If moving credit would satisfy a requirement, and cost none that's listed before it, the credit is moved.
+
+## Other rules
+- Colleges, courses, calendars, grades and requirements are compared without regard to case or spaces. A policy that lists one twice is refused, and so is one with an unknown field.
+- A policy is refused if a requirement's `max_waiver` is as large as the requirement.
+- A calendar that has no ratio stops the run, even on a course that would be refused.
+- An attempt with no credits, or with a blank or unlisted grade, is refused. A course is accepted or refused as a whole.
+- Of two attempts with equal grades, the later counts. Within one term, the lower row is the later.
+- Which repeat counts is settled before matching, and doesn't depend on which has more credit. An unlisted elective counts once.
+- A requirement never gets more than it needs. The rest of a course that can't be split is elective.
+- Extra columns in a transcript are ignored.
+- A decimal is rounded half up to two places, and is only shown beside the exact amount. The notes on rounding try two places, then one, then whole credits, and show the first that misleads. They look at the gap before any waiver.
