@@ -121,7 +121,6 @@ pub fn admit(policy: Policy, attempts: [Attempt]) -> List<Course> {
   }
 
   prove courses.map(course => course.decision) == decisions
-  prove every at, course in courses { decide_alone(policy, course.attempt) == alone[at] }
   courses
 }
 

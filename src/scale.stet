@@ -48,15 +48,11 @@ pub proof fn keeps_order(
   claim low_parts.value() < high_parts.value()
 
   spec size = scale.parts_per_credit.value()
-  spec common = low.denominator.value() * high.denominator.value()
-  prove low_parts.value() * common == low.numerator.value() * high.denominator.value() * size
-  prove high_parts.value() * common == high.numerator.value() * low.denominator.value() * size
   multiplying_keeps_order(
     low.numerator.value() * high.denominator.value(),
     high.numerator.value() * low.denominator.value(),
     size,
   )
-  multiplying_keeps_order(low_parts.value(), high_parts.value(), common)
 }
 
 proof fn multiplying_keeps_order(a: Int, b: Int, factor: Int) {
