@@ -60,11 +60,7 @@ pub spec fn times_counted(decisions: [Decision], equivalent: Equivalent) -> Int 
 }
 
 // Whether an attempt that would be decided as `alone` by itself is rightly decided as `decision`.
-pub spec fn follows_repeat_rule(
-  decisions: [Decision],
-  alone: Decision,
-  decision: Decision,
-) -> Bool {
+spec fn follows_repeat_rule(decisions: [Decision], alone: Decision, decision: Decision) -> Bool {
   match alone {
     :refused(_) => decision == alone
     :accepted(equivalent) => {
@@ -124,12 +120,32 @@ pub fn admit(policy: Policy, attempts: [Attempt]) -> List<Course> {
   courses
 }
 
+// Whether the policy gives grounds for this decision, among all those on the transcript. It's
+// worded from the rules, and mustn't call `decide_alone`, which is what it checks.
+pub spec fn has_grounds(
+  policy: Policy,
+  decisions: [Decision],
+  attempt: Attempt,
+  decision: Decision,
+) -> Bool {
+  has_credit = attempt.credits.numerator.value() > 0
+  has_passed = has_credit and policy.grade_rank(attempt.grade) is not none
+  approved = policy.equivalent(CourseKey.of(attempt.college, attempt.course))
+  match decision {
+    :accepted(equivalent) => has_passed
+      and approved == equivalent
+      and times_counted(decisions, equivalent) <= equivalent.times
+    :refused(:no_credit) => not has_credit
+    :refused(:grade) => has_credit and not has_passed
+    :refused(:no_equivalent) => has_passed and approved is none
+    :refused(:repeat) => has_passed
+      and approved is some(equivalent)
+      and times_counted(decisions, equivalent) == equivalent.times
+  }
+}
+
 pub spec fn are_rightly_decided(policy: Policy, courses: [Course]) -> Bool {
   every course in courses {
-    follows_repeat_rule(
-      courses.map(each => each.decision),
-      decide_alone(policy, course.attempt),
-      course.decision,
-    )
+    has_grounds(policy, courses.map(each => each.decision), course.attempt, course.decision)
   }
 }
