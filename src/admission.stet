@@ -36,10 +36,39 @@ fn decide_alone(policy: Policy, attempt: Attempt) -> Decision {
   :accepted(equivalent)
 }
 
+// Within one term, the lower row is the later.
+pub spec fn is_later(attempts: [Attempt], one: Int, other: Int) -> Bool {
+  attempts[one].term > attempts[other].term
+    or (attempts[one].term == attempts[other].term and one > other)
+}
+
+// A grade that isn't accepted is worse than any that is.
+pub spec fn is_better_grade(policy: Policy, one: Str, other: Str) -> Bool {
+  rank = policy.grade_rank(one) else return false
+  other_rank = policy.grade_rank(other) else return true
+  rank < other_rank
+}
+
+// Whether the repeat rule would rather count the attempt at `one` than the one at `other`.
+pub spec fn is_preferred(policy: Policy, attempts: [Attempt], one: Int, other: Int) -> Bool {
+  match policy.repeats {
+    :first => is_later(attempts, other, one)
+    :latest => is_later(attempts, one, other)
+    :best_grade => is_better_grade(policy, attempts[one].grade, attempts[other].grade)
+      or (not is_better_grade(policy, attempts[other].grade, attempts[one].grade)
+        and is_later(attempts, one, other))
+  }
+}
+
 // The attempts' positions, beginning with the one that the repeat rule likes best.
 fn by_preference(policy: Policy, attempts: [Attempt]) -> List<Int> {
   claim every at in result { 0 <= at < attempts.size }
   claim every at in 0..attempts.size { result.has(at) }
+  claim every later in 0..result.size {
+    every earlier in 0..later {
+      is_preferred(policy, attempts, result[earlier], result[later])
+    }
+  }
 
   var order = List.filled_by(attempts.size, at => at)
   order.sort_by(at => attempts[at].term)
@@ -75,8 +104,18 @@ spec fn follows_repeat_rule(decisions: [Decision], alone: Decision, decision: De
 fn limit_repeats(alone: [Decision], order: [Int]) -> List<Decision> {
   require every at in order { 0 <= at < alone.size }
   proved require every at in 0..alone.size { order.has(at) }
+  proved require order.all_distinct(at => at)
   claim result.size == alone.size
   claim every at, decision in result { follows_repeat_rule(result, alone[at], decision) }
+
+  // Once an attempt has been refused as a repeat, no later one at that course is accepted.
+  claim every later in 0..order.size {
+    every earlier in 0..later {
+      if alone[order[earlier]] == alone[order[later]] and result[order[later]] is :accepted(_) {
+        result[order[earlier]] is :accepted(_)
+      }
+    }
+  }
 
   var decisions =
     alone.map(decision => if decision is :accepted(_) { :refused(:repeat) } else { decision })
@@ -100,6 +139,9 @@ pub fn admit(policy: Policy, attempts: [Attempt]) -> List<Course> {
   }
 
   claim if succeeds { are_rightly_decided(policy, result) }
+  claim if succeeds {
+    counts_preferred_attempts(policy, attempts, result.map(course => course.decision))
+  }
 
   alone = attempts.map(attempt => decide_alone(policy, attempt))
   decisions = limit_repeats(alone, by_preference(policy, attempts))
@@ -147,5 +189,22 @@ pub spec fn has_grounds(
 pub spec fn are_rightly_decided(policy: Policy, courses: [Course]) -> Bool {
   every course in courses {
     has_grounds(policy, courses.map(each => each.decision), course.attempt, course.decision)
+  }
+}
+
+// Whether each attempt that counts is preferred to every attempt that's refused as a repeat of it.
+pub spec fn counts_preferred_attempts(
+  policy: Policy,
+  attempts: [Attempt],
+  decisions: [Decision],
+) -> Bool {
+  decisions.size == attempts.size and every counted, decision in decisions {
+    every passed_over, attempt in attempts {
+      if decision is :accepted(equivalent)
+          and decisions[passed_over] == :refused(:repeat)
+          and policy.equivalent(CourseKey.of(attempt.college, attempt.course)) == equivalent {
+        is_preferred(policy, attempts, counted, passed_over)
+      }
+    }
   }
 }

@@ -25,6 +25,14 @@ pub fn evaluate(policy: Policy, attempts: [Attempt]) -> Ledger {
     admission.are_rightly_decided(policy, result.accounts.map(account => account.course))
   }
 
+  claim if succeeds {
+    admission.counts_preferred_attempts(
+      policy,
+      attempts,
+      result.accounts.map(account => account.course.decision),
+    )
+  }
+
   courses = admission.admit(policy, attempts)
   var books = Ledger.open(courses, policy.requirements)
   for found in Router.route(courses.map(offer), policy.requirements.map(need)) {
