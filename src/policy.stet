@@ -79,15 +79,49 @@ pub type Policy {
 // A policy that's well formed, but contradicts itself.
 pub data Inconsistent { message: Text }
 
-pub fn Policy.read(source: [u8]) -> Policy {
-  file = json.decode_strict<PolicyFile>(source)
-  _ = positions_by_key("calendar", file.calendars.keys())
+pub fn Policy.read(source: [u8]) -> Policy { Policy.of(json.decode_strict<PolicyFile>(source)) }
+
+// The claims elsewhere are worded through a Policy's lookups, so these tie each lookup to the file.
+fn Policy.of(file: PolicyFile) -> Policy {
+  // Each listed calendar has its ratio, and no other has one.
+  claim if succeeds {
+    every calendar, ratio in file.calendars { result.ratio(calendar) == ratio }
+  }
+
+  claim if succeeds {
+    every calendar: Text {
+      if result.ratio(calendar) is not none {
+        any listed, _ in file.calendars { key(listed) == key(calendar) }
+      }
+    }
+  }
+
+  // Each listed grade has its place in the list, and no other is accepted.
+  claim if succeeds {
+    every rank, grade in file.accepted_grades { result.grade_rank(grade) == rank }
+  }
+
+  claim if succeeds {
+    every grade: Text {
+      if result.grade_rank(grade) is some(rank) {
+        rank < file.accepted_grades.size and key(file.accepted_grades[rank]) == key(grade)
+      }
+    }
+  }
+
+  claim if succeeds {
+    has_listed_requirements(file, result) and result.repeats == file.repeats
+  }
+
+  claim if succeeds { has_listed_equivalents(file, result) }
+
+  ratios = read_ratios(file)
   positions = positions_by_key("requirement", file.requirements.map(line => line.name))
 
   Policy {
     requirements: file.requirements.map(line => read_requirement(file, line)),
     repeats: file.repeats,
-    ratios: Map.of(file.calendars.entry_list(), entry => (key(entry.key), entry.value)),
+    ratios,
     grade_ranks: positions_by_key("grade", file.accepted_grades),
     equivalents: read_equivalents(file, positions),
     unlisted_courses: file.unlisted_courses,
@@ -96,6 +130,14 @@ pub fn Policy.read(source: [u8]) -> Policy {
 
 // Finds where each name is in the list. Fails if two of them can't be told apart.
 fn positions_by_key(kind: Str, names: [Text]) -> Map<Text, Size> {
+  claim if succeeds {
+    every position, name in names { result.get(key(name)) == position }
+  }
+
+  claim if succeeds {
+    every found, position in result { position < names.size and key(names[position]) == found }
+  }
+
   var positions = Map<Text, Size>()
   for position, name in names {
     if positions.has(key(name)) {
@@ -108,7 +150,24 @@ fn positions_by_key(kind: Str, names: [Text]) -> Map<Text, Size> {
   positions
 }
 
+fn read_ratios(file: PolicyFile) -> Map<Text, Fraction> {
+  claim if succeeds {
+    every calendar, ratio in file.calendars { result.get(key(calendar)) == ratio }
+  }
+
+  claim if succeeds {
+    every found, _ in result {
+      any calendar, _ in file.calendars { key(calendar) == found }
+    }
+  }
+
+  _ = positions_by_key("calendar", file.calendars.keys())
+  Map.of(file.calendars.entry_list(), entry => (key(entry.key), entry.value))
+}
+
 fn read_requirement(file: PolicyFile, line: RequirementLine) -> Requirement {
+  claim if succeeds { follows_requirement_line(file, line, result) }
+
   max_waiver = line.max_waiver else file.max_waiver else Fraction.zero()
   if not max_waiver.is_less_than(line.credits) {
     fail Inconsistent {
@@ -120,8 +179,16 @@ fn read_requirement(file: PolicyFile, line: RequirementLine) -> Requirement {
 }
 
 fn read_equivalents(file: PolicyFile, positions: Map<Text, Size>) -> Map<CourseKey, Equivalent> {
+  proved require every found, position in positions {
+    position < file.requirements.size and key(file.requirements[position].name) == found
+  }
+
+  claim if succeeds { holds_lines(file, file.equivalents, result) }
+
   var equivalents = Map<CourseKey, Equivalent>()
-  for line in file.equivalents {
+  for at, line in file.equivalents {
+    invariant holds_lines(file, file.equivalents[..at], equivalents)
+
     equivalent = Equivalent {
       course: CourseKey.of(line.college, line.course),
       toward: find_requirements(line, positions),
@@ -129,20 +196,54 @@ fn read_equivalents(file: PolicyFile, positions: Map<Text, Size>) -> Map<CourseK
       times: line.times,
     }
 
-    for name in [CourseName { college: line.college, course: line.course }] + line.same_as {
-      course = CourseKey.of(name.college, name.course)
-      if equivalents.has(course) {
-        fail Inconsistent { message: "the course {name.college} {name.course} is listed twice" }
-      }
-
-      equivalents[course] = equivalent
-    }
+    prove follows_equivalent_line(file, line, equivalent)
+    add_names(edit equivalents, line, equivalent)
   }
 
   equivalents
 }
 
+// Files the equivalent under each of the course's names.
+fn add_names(
+  edit equivalents: Map<CourseKey, Equivalent>,
+  line: EquivalentLine,
+  equivalent: Equivalent,
+) {
+  claim if succeeds {
+    every course: CourseKey {
+      if is_named_by(line, course) {
+        not (old equivalents).has(course) and equivalents.get(course) == equivalent
+      } else {
+        equivalents.get(course) == (old equivalents).get(course)
+      }
+    }
+  }
+
+  names = [CourseName { college: line.college, course: line.course }] + line.same_as
+  for at, name in names {
+    invariant every course: CourseKey {
+      if any done in names[..at] { course == CourseKey.of(done.college, done.course) } {
+        not (old equivalents).has(course) and equivalents.get(course) == equivalent
+      } else {
+        equivalents.get(course) == (old equivalents).get(course)
+      }
+    }
+
+    course = CourseKey.of(name.college, name.course)
+    if equivalents.has(course) {
+      fail Inconsistent { message: "the course {name.college} {name.course} is listed twice" }
+    }
+
+    equivalents[course] = equivalent
+  }
+}
+
 fn find_requirements(line: EquivalentLine, positions: Map<Text, Size>) -> List<Size> {
+  claim if succeeds {
+    result.size == line.toward.size
+      and every at, position in result { positions.get(key(line.toward[at])) == position }
+  }
+
   line.toward.map(name => positions.get(key(name)) else fail Inconsistent {
     message: "{line.college} {line.course} counts toward \"{name}\", which isn't a requirement",
   })
@@ -162,4 +263,87 @@ pub fn Policy.equivalent(self, course: CourseKey) -> Equivalent? {
     :refused => none
     :elective => Equivalent { course, toward: [], may_split: false, times: 1 }
   }
+}
+
+// A requirement's own limit on waivers comes before the policy's. With neither, nothing is waived.
+spec fn follows_requirement_line(
+  file: PolicyFile,
+  line: RequirementLine,
+  requirement: Requirement,
+) -> Bool {
+  requirement.name == line.name
+    and requirement.credits == line.credits
+    and match (line.max_waiver, file.max_waiver) {
+      (some(limit), _) | (none, some(limit)) => requirement.max_waiver == limit
+      (none, none) => requirement.max_waiver.is_zero()
+    }
+}
+
+spec fn has_listed_requirements(file: PolicyFile, policy: Policy) -> Bool {
+  policy.requirements.size == file.requirements.size
+    and every at, requirement in policy.requirements {
+      follows_requirement_line(file, file.requirements[at], requirement)
+    }
+}
+
+spec fn is_named_by(line: EquivalentLine, course: CourseKey) -> Bool {
+  course == CourseKey.of(line.college, line.course)
+    or any name in line.same_as { course == CourseKey.of(name.college, name.course) }
+}
+
+spec fn follows_equivalent_line(
+  file: PolicyFile,
+  line: EquivalentLine,
+  equivalent: Equivalent,
+) -> Bool {
+  equivalent.course == CourseKey.of(line.college, line.course)
+    and equivalent.times == line.times
+    and equivalent.may_split
+      == (line.may_split == true or (line.may_split is none and file.may_split))
+    and equivalent.toward.size == line.toward.size
+    and every at, position in equivalent.toward {
+      position < file.requirements.size
+        and key(file.requirements[position].name) == key(line.toward[at])
+    }
+}
+
+// A listed course follows its line, under each of its names. Any other is refused, or else it's an
+// elective that counts once.
+spec fn has_listed_equivalents(file: PolicyFile, policy: Policy) -> Bool {
+  every course: CourseKey {
+    found = policy.equivalent(course)
+    (every line in file.equivalents {
+      if is_named_by(line, course) {
+        found is some(equivalent) and follows_equivalent_line(file, line, equivalent)
+      }
+    })
+      and if not file.equivalents.any(line => is_named_by(line, course)) {
+        match file.unlisted_courses {
+          :refused => found is none
+          :elective => found is some(equivalent)
+            and equivalent.course == course
+            and equivalent.toward.is_empty()
+            and equivalent.times == 1
+        }
+      }
+  }
+}
+
+// Whether the map has these lines' courses, under all of their names, and no others.
+spec fn holds_lines(
+  file: PolicyFile,
+  lines: [EquivalentLine],
+  equivalents: Map<CourseKey, Equivalent>,
+) -> Bool {
+  (every course: CourseKey {
+    every line in lines {
+      if is_named_by(line, course) {
+        equivalents.get(course) is some(equivalent)
+          and follows_equivalent_line(file, line, equivalent)
+      }
+    }
+  })
+    and every course, _ in equivalents {
+      any line in lines { is_named_by(line, course) }
+    }
 }
