@@ -79,3 +79,12 @@ test "an unlisted elective counts once" {
   pottery = "Cascade,ART 130,2025-01,quarter,3,A"
   expect outcomes(lenient, [welding, pottery, welding]) == ["repeat", "2", "2"]
 }
+
+test "a space that can't be seen doesn't disguise a repeat" {
+  lenient = policy_with(`"calendars"`, `"unlisted_courses": "elective", "calendars"`)
+  space = each("\u{200b}", "\u{2060}", "\u{feff}")
+  expect outcomes(lenient, [
+    "Cascade,MATH 151,2024-09,quarter,3,A",
+    "Cascade,MATH{space}151,2025-01,quarter,3,B",
+  ]) == ["2", "repeat"]
+}

@@ -57,11 +57,12 @@ pub fn CourseKey.of(college: Str, course: Str) -> CourseKey {
   CourseKey { college: key(college), course: key(course) }
 }
 
-// "MATH 151" and "math151" have the same key.
+// "MATH 151" and "math151" have the same key. `is_blank` also knows the zero-width spaces that come
+// with pasted text, which `is_space` doesn't.
 fn key(name: Str) -> Text {
   var unspaced = ""
   for letter in unicode.name_key(name).chars {
-    if not letter.is_space() { unspaced.push_char(letter) }
+    if not "{letter}".is_blank() { unspaced.push_char(letter) }
   }
 
   unspaced
