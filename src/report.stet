@@ -7,9 +7,39 @@ import ./verdict { judge }
 
 const display_places = 2
 
-pub fn report(books: Ledger) -> Text {
+// One part of the report, before its columns are lined up.
+data Section { title: Text, headings: List<Text>, rows: List<List<Text>> }
+
+pub fn report(books: Ledger) -> Text { sections(books).map(print).join("\n") }
+
+fn sections(books: Ledger) -> List<Section> {
+  claim result.size == 5
+
+  // **Each requirement once,** in the policy's order, and in the section that its exact gap calls
+  // for.
+  claim result[0].title == "Satisfied"
+    and result[0].headings == ["Requirement", "Needs", "Applied", "Waived"]
+    and lists(books, result[0].rows, books.standings.filter(standing => is_satisfied(standing)))
+  claim result[1].title == "Remaining"
+    and result[1].headings == ["Requirement", "Needs", "Applied", "Short by"]
+    and lists(books, result[1].rows, books.standings.filter(standing => not is_satisfied(standing)))
+
+  // **Every waiver is shown,** beside its requirement's name.
+  claim every standing in books.standings {
+    if 0 < standing.gap.value() <= standing.waivable.value() {
+      any row in result[0].rows {
+        row.size == 4
+          and row[0] == standing.requirement.name
+          and row[3] == with_decimal(books, standing.gap)
+      }
+    }
+  }
+
   var satisfied = List<List<Text>>(), remaining = List<List<Text>>()
   for at, standing in books.standings {
+    invariant lists(books, satisfied, books.standings[..at].filter(done => is_satisfied(done)))
+    invariant lists(books, remaining, books.standings[..at].filter(done => not is_satisfied(done)))
+
     match judge(books, at) {
       :met | :waived => satisfied.push(requirement_row(books, standing))
       :short => remaining.push(requirement_row(books, standing))
@@ -17,28 +47,43 @@ pub fn report(books: Ledger) -> Text {
   }
 
   [
-    section("Satisfied", ["Requirement", "Needs", "Applied", "Waived"], satisfied),
-    section("Remaining", ["Requirement", "Needs", "Applied", "Short by"], remaining),
-    section(
-      "Where rounding each course would mislead",
-      ["Requirement", "Rounded to", "Looks like", "Effect"],
-      rounding_rows(books),
-    ),
-    section(
-      "Courses",
-      ["Course", "Term", "Grade", "Earned", "Converted", "Where it went"],
-      course_rows(books),
-    ),
-    section("Totals", ["Converted", "Applied", "Elective", "Refused"], [totals_row(books)]),
-  ].join("\n")
+    Section {
+      title: "Satisfied",
+      headings: ["Requirement", "Needs", "Applied", "Waived"],
+      rows: satisfied,
+    },
+    Section {
+      title: "Remaining",
+      headings: ["Requirement", "Needs", "Applied", "Short by"],
+      rows: remaining,
+    },
+    Section {
+      title: "Where rounding each course would mislead",
+      headings: ["Requirement", "Rounded to", "Looks like", "Effect"],
+      rows: rounding_rows(books),
+    },
+    Section {
+      title: "Courses",
+      headings: ["Course", "Term", "Grade", "Earned", "Converted", "Where it went"],
+      rows: course_rows(books),
+    },
+    Section {
+      title: "Totals",
+      headings: ["Converted", "Applied", "Elective", "Refused"],
+      rows: [totals_row(books)],
+    },
+  ]
 }
 
 // format_table also replaces any control characters in the names that the files gave.
-fn section(title: Str, take headings: List<Text>, rows: [List<Text>]) -> Text {
-  if rows.is_empty() { return "{title}\n  none\n" }
+fn print(section: Section) -> Text {
+  if section.rows.is_empty() { return "{section.title}\n  none\n" }
 
-  var text = "{title}\n"
-  for line in unicode.format_table([headings] + rows, []).lines() { text.add("  {line}\n") }
+  var text = "{section.title}\n"
+  for line in unicode.format_table([section.headings] + section.rows, []).lines() {
+    text.add("  {line}\n")
+  }
+
   text
 }
 
@@ -52,6 +97,8 @@ fn with_decimal(books: Ledger, parts: Nat) -> Text {
 
 // The last cell is the gap, which is what was waived if the requirement is satisfied.
 fn requirement_row(books: Ledger, standing: Standing) -> List<Text> {
+  claim shows(books, result, standing)
+
   var row: List<Text> = [
     standing.requirement.name,
     with_decimal(books, standing.required),
@@ -122,4 +169,22 @@ fn total(books: Ledger, column: fn(Account) -> Nat) -> Text {
   var sum = Nat.zero()
   for account in books.accounts { sum = sum.add(column(account)) }
   with_decimal(books, sum)
+}
+
+spec fn is_satisfied(standing: Standing) -> Bool {
+  standing.required.value() - standing.applied.value() <= standing.waivable.value()
+}
+
+spec fn shows(books: Ledger, row: [Text], standing: Standing) -> Bool {
+  row.size == (if standing.gap.value() > 0 { 4 } else { 3 })
+    and row[0] == standing.requirement.name
+    and row[1] == with_decimal(books, standing.required)
+    and row[2] == with_decimal(books, standing.applied)
+    and if row.size == 4 { row[3] == with_decimal(books, standing.gap) }
+}
+
+// Whether there's a row for each of these requirements, and no other.
+spec fn lists(books: Ledger, rows: [List<Text>], standings: [Standing]) -> Bool {
+  rows.size == standings.size
+    and every at, standing in standings { shows(books, rows[at], standing) }
 }
