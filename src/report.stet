@@ -1,6 +1,7 @@
 // Prints what's satisfied, what remains and where each course went.
 import big { Nat }
 import unicode
+import ./admission { Refusal }
 import ./ledger { Account, Ledger, Standing }
 import ./rounding
 import ./verdict { judge }
@@ -34,6 +35,14 @@ fn sections(books: Ledger) -> List<Section> {
       }
     }
   }
+
+  // **Each course once,** in the transcript's order, with its converted credit and where that went.
+  claim result[3].headings[4..] == ["Converted", "Where it went"]
+    and lists_courses(books, result[3].rows)
+
+  claim result[4].headings == ["Converted", "Applied", "Elective", "Refused"]
+    and result[4].rows.size == 1
+    and result[4].rows[0] == totals(books).map(sum => with_decimal(books, sum))
 
   var satisfied = List<List<Text>>(), remaining = List<List<Text>>()
   for at, standing in books.standings {
@@ -70,7 +79,7 @@ fn sections(books: Ledger) -> List<Section> {
     Section {
       title: "Totals",
       headings: ["Converted", "Applied", "Elective", "Refused"],
-      rows: [totals_row(books)],
+      rows: [totals(books).map(sum => with_decimal(books, sum))],
     },
   ]
 }
@@ -128,6 +137,8 @@ fn rounding_rows(books: Ledger) -> List<List<Text>> {
 }
 
 fn course_rows(books: Ledger) -> List<List<Text>> {
+  claim lists_courses(books, result)
+
   var rows = List<List<Text>>()
   for course, account in books.accounts {
     attempt = account.course.attempt
@@ -137,26 +148,76 @@ fn course_rows(books: Ledger) -> List<List<Text>> {
       attempt.grade,
       "{attempt.credits} {attempt.calendar}",
       with_decimal(books, account.converted),
-      destinations(books, course).join("; "),
+      where_it_went(books, course),
     ])
   }
 
   rows
 }
 
-fn destinations(books: Ledger, course: Size) -> List<Text> {
-  account = books.accounts[course]
-  if account.course.decision is :refused(refusal) { return ["refused: {refusal.reason}"] }
+// A requirement is named by its position in the ledger.
+type Place = requirement(Size) | elective | refused(Refusal)
+
+data Destination { place: Place, parts: Nat }
+
+fn destinations(books: Ledger, course: Size) -> List<Destination> {
+  require course < books.accounts.size
+
+  spec account = books.accounts[course]
+
+  // **It all adds up.** A course's destinations come to exactly its converted credit.
+  claim result.sum(each => each.parts.value()) == account.converted.value()
+
+  // Each place is shown with what the ledger says that it got.
+  claim every requirement in 0..books.standings.size {
+    sent_to(result, :requirement(requirement))
+      == ledger.given_to(books.shares.filter(share => share.course == course), requirement)
+  }
+
+  claim sent_to(result, :elective) == account.elective.value()
+  claim if account.course.decision is :refused(refusal) {
+    result.size == 1 and result[0].place == :refused(refusal)
+  } else {
+    every each in result { each.place is not :refused(_) }
+  }
+
+  Account { course: admitted, elective, refused, .. } = books.accounts[course]
+  if admitted.decision is :refused(refusal) {
+    return [Destination { place: :refused(refusal), parts: refused }]
+  }
 
   var places = books.shares.filter(share => share.course == course).map(share => {
-    "{exact(books, share.parts)} to {books.standings[share.requirement].requirement.name}"
+    Destination { place: :requirement(share.requirement), parts: share.parts }
   })
 
-  if not account.elective.is_zero() { places.push("{exact(books, account.elective)} elective") }
+  if not elective.is_zero() {
+    places.push(Destination { place: :elective, parts: elective })
+  }
+
   places
 }
 
-fn totals_row(books: Ledger) -> List<Text> {
+fn where_it_went(books: Ledger, course: Size) -> Text {
+  destinations(books, course)
+    .map(destination => {
+      amount = exact(books, destination.parts)
+      match destination.place {
+        :requirement(at) => "{amount} to {books.standings[at].requirement.name}"
+        :elective => "{amount} elective"
+        :refused(refusal) => "refused: {refusal.reason}"
+      }
+    })
+    .join("; ")
+}
+
+fn totals(books: Ledger) -> List<Nat> {
+  claim result.map(sum => sum.value()) == [
+    books.accounts.sum(account => account.converted.value()),
+    books.accounts.sum(account => account.applied.value()),
+    books.accounts.sum(account => account.elective.value()),
+    books.accounts.sum(account => account.refused.value()),
+  ]
+
   [
     total(books, account => account.converted),
     total(books, account => account.applied),
@@ -165,10 +226,12 @@ fn totals_row(books: Ledger) -> List<Text> {
   ]
 }
 
-fn total(books: Ledger, column: fn(Account) -> Nat) -> Text {
+fn total(books: Ledger, column: fn(Account) -> Nat) -> Nat {
+  claim result.value() == books.accounts.sum(account => column(account).value())
+
   var sum = Nat.zero()
   for account in books.accounts { sum = sum.add(column(account)) }
-  with_decimal(books, sum)
+  sum
 }
 
 spec fn is_satisfied(standing: Standing) -> Bool {
@@ -187,4 +250,17 @@ spec fn shows(books: Ledger, row: [Text], standing: Standing) -> Bool {
 spec fn lists(books: Ledger, rows: [List<Text>], standings: [Standing]) -> Bool {
   rows.size == standings.size
     and every at, standing in standings { shows(books, rows[at], standing) }
+}
+
+spec fn lists_courses(books: Ledger, rows: [List<Text>]) -> Bool {
+  rows.size == books.accounts.size and every at, account in books.accounts {
+    rows[at].size == 6
+      and rows[at][0] == account.course.attempt.title()
+      and rows[at][4] == with_decimal(books, account.converted)
+      and rows[at][5] == where_it_went(books, at)
+  }
+}
+
+spec fn sent_to(destinations: [Destination], place: Place) -> Int {
+  destinations.sum(each => if each.place == place { each.parts.value() } else { 0 })
 }
