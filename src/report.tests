@@ -1,0 +1,152 @@
+// Reads the printed report of a drawn world, and works out from the world what each cell should be.
+// All that it takes from the ledger is which course gave how much to which requirement.
+import random
+import ./worlds { Class, Goal, World, enrolled, one_of }
+
+// A world that's been evaluated, where `given[row][goal]` is in the world's parts.
+data Outcome { world: World, given: List<List<Int>>, printed: Text }
+
+fn drawn_outcome(edit rng: random.Rng) -> Outcome {
+  goals = List.filled_by(rng.between(1, 6), _ => {
+    parts = rng.between(1, 30)
+    Goal { parts, waivable: rng.below(min(parts, 6)) }
+  })
+
+  all_goals = List.filled_by(goals.size, goal => goal)
+  classes = List.filled_by(rng.between(1, 12), _ => Class {
+    toward: rng.sample(all_goals, rng.below(min(goals.size, 3) + 1)),
+    may_split: rng.below(4) > 0,
+    times: one_of(edit rng, [1, 1, 2]),
+  })
+
+  // Eighths and 200ths have halves to round at two places, and 20ths at one.
+  var world = enrolled(edit rng, goals, classes, List.filled_by(20, size => size + 1))
+  world.parts_per_credit = one_of(edit rng, [1, 2, 3, 3, 6, 7, 8, 12, 20, 200])
+
+  books = world.evaluated()
+  var given = List.filled(world.rows.size, List.filled(world.goals.size, 0))
+  for share in books.shares {
+    given[share.course][share.requirement] += world.parts_of(books, share.parts)
+  }
+
+  Outcome { world, given, printed: report(books) }
+}
+
+// The rows under a title. Each is cut where the headings begin, so a cell in the wrong column
+// shows.
+fn Outcome.rows_under(self, title: Str, headings: [Str]) -> List<List<Text>> {
+  [section] = @printed.split_text("\n\n").filter(part => part.starts_with("{title}\n"))
+    else panic("the report has each title once")
+  lines = section.lines()
+  if lines[1..] == ["  none"] { return [] }
+
+  starts = headings.map(heading => lines[1].find_bytes(heading) else panic("it has each heading"))
+  lines[2..].map(line => List.filled_by(starts.size, column => {
+    end = min(starts.get(column + 1) else line.size, line.size)
+    "{line[min(starts[column], end)..end].trim_end()}"
+  }))
+}
+
+fn mixed_number(above: Int, below: Int) -> Text {
+  whole = above / below
+  rest = above % below
+  if rest == 0 { return "{whole}" }
+
+  fraction = "{rest / rest.gcd(below)}/{below / rest.gcd(below)}"
+  if whole == 0 { fraction } else { "{whole} {fraction}" }
+}
+
+fn Outcome.exactly(self, parts: Int) -> Text { mixed_number(parts, @world.parts_per_credit) }
+
+// The nearest number of hundredths, tenths or whole credits, with a half going up.
+fn Outcome.nearest(self, parts: Int, places: Int) -> Int {
+  scaled = parts * 10.pow(places)
+  size = @world.parts_per_credit
+  scaled / size + if 2 * (scaled % size) >= size { 1 } else { 0 }
+}
+
+fn decimal(digits: Int, places: Int) -> Text {
+  one = 10.pow(places)
+  if places == 0 { "{digits}" } else { "{digits / one}.{(digits % one).zero_pad(places)}" }
+}
+
+fn Outcome.amount(self, parts: Int) -> Text {
+  if parts % @world.parts_per_credit == 0 { return @exactly(parts) }
+  "{@exactly(parts)} ({decimal(@nearest(parts, 2), 2)})"
+}
+
+fn Outcome.applied(self, goal: Int) -> Int { @given.sum(row => row[goal]) }
+
+fn Outcome.expect_requirements(self) {
+  var satisfied = List<List<Text>>(), remaining = List<List<Text>>()
+  for at, goal in @world.goals {
+    gap = goal.parts - @applied(at)
+    row: List<Text> = [
+      "R{at}",
+      @amount(goal.parts),
+      @amount(@applied(at)),
+      if gap == 0 { "" } else { @amount(gap) },
+    ]
+    if gap <= goal.waivable { satisfied.push(row) } else { remaining.push(row) }
+  }
+
+  expect @rows_under("Satisfied", ["Requirement", "Needs", "Applied", "Waived"]) == satisfied
+  expect @rows_under("Remaining", ["Requirement", "Needs", "Applied", "Short by"]) == remaining
+}
+
+// What isn't given is elective, so these add up to the row's converted credit.
+fn Outcome.places_of(self, row: Int) -> Text {
+  if @world.refusal(row) is some(reason) { return "refused: {reason}" }
+
+  var places = List<Text>()
+  for goal, parts in @given[row] {
+    if parts > 0 { places.push("{@exactly(parts)} to R{goal}") }
+  }
+
+  rest = @world.rows[row].parts - @given[row].sum()
+  if rest != 0 { places.push("{@exactly(rest)} elective") }
+  places.join("; ")
+}
+
+fn Outcome.expect_courses(self) {
+  var courses = List<List<Text>>()
+  for at, row in @world.rows {
+    earned = mixed_number(
+      row.parts * row.calendar.denominator,
+      @world.parts_per_credit * row.calendar.numerator,
+    )
+    courses.push([
+      "{row.college} {row.course()}",
+      row.term(),
+      row.grade,
+      "{earned} {row.calendar.name}",
+      @amount(row.parts),
+      @places_of(at),
+    ])
+  }
+
+  expect @rows_under("Courses", ["Course", "Term", "Grade", "Earned", "Converted", "Where it went"])
+    == courses
+}
+
+fn Outcome.expect_totals(self) {
+  var refused = 0
+  for at, row in @world.rows {
+    if @world.refusal(at) is not none { refused += row.parts }
+  }
+
+  converted = @world.rows.sum(row => row.parts)
+  applied = @given.sum(row => row.sum())
+  expect @rows_under("Totals", ["Converted", "Applied", "Elective", "Refused"])
+    == [[converted, applied, converted - applied - refused, refused].map(sum => @amount(sum))]
+}
+
+test "the report shows each requirement, waiver and course as it is" (seed: u64) {
+  var rng = random.new(seed)
+  for _ in 0..3 {
+    outcome = drawn_outcome(edit rng)
+    outcome.expect_requirements()
+    outcome.expect_courses()
+    outcome.expect_totals()
+  }
+}
