@@ -25,3 +25,4 @@
 - A requirement never gets more than it needs. The rest of a course that can't be split is elective.
 - Extra columns in a transcript are ignored.
 - A decimal is rounded half up to two places, and is only shown beside the exact amount. The notes on rounding try two places, then one, then whole credits, and show the first that misleads. They look at the gap before any waiver.
+- In those notes, each course is rounded by what it didn't give to other requirements, so a split course is rounded in pieces, and elective credit that could have served counts too. A requirement with no credit gets no note.

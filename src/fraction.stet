@@ -32,6 +32,13 @@ fn power_of_ten(exponent: Size) -> Nat { Nat.from_u64(10).pow(exponent) }
 
 // Rounds to a number of decimal places, with halves going up. The denominator is a power of ten.
 pub fn Fraction.rounded(self, places: Size) -> Fraction {
+  claim result.denominator.value() == big.power(10, places)
+
+  // It's at most half of its last place above the exact value, and less than half below.
+  spec error = result.numerator.value() * @denominator.value()
+    - @numerator.value() * result.denominator.value()
+  claim -@denominator.value() < 2 * error <= @denominator.value()
+
   denominator = power_of_ten(places)
   two = Nat.from_u64(2)
   doubled = @numerator.mul(denominator).mul(two)

@@ -150,3 +150,75 @@ test "the report shows each requirement, waiver and course as it is" (seed: u64)
     outcome.expect_totals()
   }
 }
+
+// For each course that could serve the goal, the credit that it didn't give to other goals.
+fn Outcome.on_hand(self, goal: Int) -> List<Int> {
+  var amounts = List<Int>()
+  for at, row in @world.rows {
+    if @world.refusal(at) is not none { continue }
+
+    class = @world.classes[row.class else panic("an unlisted course is refused")]
+    elsewhere = @given[at].sum() - @given[at][goal]
+    if class.toward.has(goal) and (class.may_split or elsewhere == 0) {
+      amounts.push(row.parts - elsewhere)
+    }
+  }
+
+  amounts
+}
+
+fn Outcome.note_on(self, goal: Int) -> List<Text>? {
+  if @applied(goal) == 0 { return none }
+
+  needs = @world.goals[goal].parts
+  gap = needs - @applied(goal)
+  for (places, precision) in [(2, "2 places"), (1, "1 place"), (0, "whole credits")] {
+    seems_to_have = @on_hand(goal).sum(parts => @nearest(parts, places))
+    seems_to_need = @nearest(needs, places)
+    looks = "{decimal(seems_to_have, places)} of {decimal(seems_to_need, places)}"
+    if gap > 0 and seems_to_have >= seems_to_need {
+      return ["R{goal}", precision, looks, "hides a gap of {@exactly(gap)}"]
+    }
+
+    if gap == 0 and seems_to_have < seems_to_need {
+      return ["R{goal}", precision, looks, "invents a gap"]
+    }
+  }
+
+  none
+}
+
+// Returns the notes that are about a requirement which shares a course with another.
+fn Outcome.expect_notes(self) -> List<List<Text>> {
+  goals = List.filled_by(@world.goals.size, goal => goal)
+  expect @rows_under("Where rounding each course would mislead", [
+    "Requirement", "Rounded to", "Looks like", "Effect",
+  ]) == goals.filter_map(goal => @note_on(goal))
+
+  goals
+    .filter(goal => @given.any(row => 0 < row[goal] < row.sum()))
+    .filter_map(goal => @note_on(goal))
+}
+
+test "there's a note on rounding exactly where it would mislead" (seed: u64) {
+  var rng = random.new(seed)
+  for _ in 0..3 { _ = drawn_outcome(edit rng).expect_notes() }
+}
+
+test "the drawn worlds reach each kind of note with a split course" {
+  var rng = random.new(1), kinds = Set<Text>()
+  for _ in 0..600 {
+    for note in drawn_outcome(edit rng).expect_notes() {
+      kinds.add("{note[3].cut(' ').0} at {note[1]}")
+    }
+  }
+
+  expect kinds.keys().sorted() == [
+    "hides at 1 place",
+    "hides at 2 places",
+    "hides at whole credits",
+    "invents at 1 place",
+    "invents at 2 places",
+    "invents at whole credits",
+  ]
+}

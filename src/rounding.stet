@@ -11,6 +11,19 @@ pub data Illusion { effect: Effect, places: Size, credits: Fraction, required: F
 
 // Returns the illusion that has the most places, up to `max_places`, if there is one.
 pub fn find_illusion(books: Ledger, requirement: Size, max_places: Size) -> Illusion? {
+  require requirement < books.standings.size
+
+  // A gap is only said to be hidden if it's real and can't be seen, and invented if it's the
+  // reverse.
+  claim if result is some(illusion) {
+    is_short = books.standings[requirement].gap.value() > 0
+    looks_short = illusion.credits.is_less_than(illusion.required)
+    match illusion.effect {
+      :hides_gap => is_short and not looks_short
+      :invents_gap => looks_short and not is_short
+    }
+  }
+
   standing = books.standings[requirement]
   if standing.applied.is_zero() { return none }
 
