@@ -33,6 +33,8 @@ pub fn evaluate(policy: Policy, attempts: [Attempt]) -> Ledger {
     )
   }
 
+  claim if succeeds { leaves_no_credit_idle(result) }
+
   courses = admission.admit(policy, attempts)
   var books = Ledger.open(courses, policy.requirements)
   for found in Router.route(courses.map(offer), policy.requirements.map(need)) {
@@ -67,6 +69,8 @@ fn need(requirement: Requirement) -> Need {
 
 // Whether some elective credit could go straight to a requirement that has a gap.
 fn has_idle_credit(books: Ledger) -> Bool {
+  claim result == not leaves_no_credit_idle(books)
+
   for course, account in books.accounts {
     if account.elective.is_zero() { continue }
 
@@ -76,4 +80,21 @@ fn has_idle_credit(books: Ledger) -> Bool {
   }
 
   false
+}
+
+// If a course has elective credit while a requirement that it counts toward has a gap, then it may
+// not be split, and already serves another. This doesn't call `may_serve`, so that it checks that
+// too.
+spec fn leaves_no_credit_idle(books: Ledger) -> Bool {
+  every course, account in books.accounts {
+    every requirement, standing in books.standings {
+      if account.elective.value() > 0
+          and standing.gap.value() > 0
+          and account.course.decision is :accepted(equivalent)
+          and equivalent.toward.has(requirement) {
+        not equivalent.may_split
+          and books.shares.any(share => share.course == course and share.requirement != requirement)
+      }
+    }
+  }
 }

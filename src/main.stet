@@ -48,6 +48,20 @@ fn read_transcript(file: cli.File) -> List<Attempt> {
 }
 
 fn run(options: Options) {
+  // What it writes is the report of the evaluation of what it read, and success means that it did.
+  claim before io.write_stdout(text) {
+    any evaluation.evaluate(_, _) returned evaluated { text == report.report(evaluated) }
+  }
+
+  claim before evaluation.evaluate(given_rules, given_attempts) {
+    (any read_policy(_) returned found { identical(found, given_rules) })
+      and any read_transcript(_) returned found { found == given_attempts }
+  }
+
+  claim if succeeds {
+    io.write_stdout returned _ and io.write_stdout.calls.size == 1
+  }
+
   rules = read_policy(options.policy)
   attempts = read_transcript(options.transcript)
   books = evaluation.evaluate(rules, attempts) catch e {

@@ -1,5 +1,6 @@
 // These tests run the real main, and the real Python, on a simulated machine.
 import server/scenarios { CommandResult, run_command, start_command, write_file }
+import ./router { Router }
 import ./samples { policy_text, policy_with, transcript_of }
 
 const example_transcript: [u8] = embed "../examples/transcript.csv"
@@ -60,5 +61,15 @@ test "a report that can't be written is a failure" with scenarios {
     process = start_command("policy transcript")
     process.close_output()
     expect process.wait_for_exit(1m) == 3
+  })
+}
+
+test "a matching that breaks a rule is a failure, and nothing is printed" with scenarios {
+  with_examples(() => {
+    Router.route.answer_next([])
+    expect run_command("policy transcript") == CommandResult {
+      exit_code: 1,
+      stderr: "credit-matcher: the matching went wrong, so it isn't shown: credit was left elective that a requirement needs\n",
+    }
   })
 }
