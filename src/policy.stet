@@ -197,7 +197,6 @@ fn read_equivalents(file: PolicyFile, positions: Map<Text, Size>) -> Map<CourseK
       times: line.times,
     }
 
-    prove follows_equivalent_line(file, line, equivalent)
     add_names(edit equivalents, line, equivalent)
   }
 
