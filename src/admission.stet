@@ -119,7 +119,22 @@ fn limit_repeats(alone: [Decision], order: [Int]) -> List<Decision> {
 
   var decisions =
     alone.map(decision => if decision is :accepted(_) { :refused(:repeat) } else { decision })
-  for at in order {
+  for done, at in order {
+    // The prover can find these by itself, but only by a long search that an edit could lose.
+    invariant decisions.size == alone.size and every each, decision in decisions {
+      match alone[each] {
+        :refused(_) => decision == alone[each]
+        :accepted(course) => times_counted(decisions, course) <= course.times
+          and (decision == :refused(:repeat)
+            or (decision == alone[each] and order[..done].has(each)))
+      }
+    }
+
+    // An attempt whose turn has passed is settled.
+    invariant every each in order[..done] {
+      follows_repeat_rule(decisions, alone[each], decisions[each])
+    }
+
     :accepted(equivalent) = alone[at] else continue
     if decisions.count(decision => decision == alone[at]) < equivalent.times {
       decisions[at] = alone[at]

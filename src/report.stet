@@ -141,6 +141,10 @@ fn course_rows(books: Ledger) -> List<List<Text>> {
 
   var rows = List<List<Text>>()
   for course, account in books.accounts {
+    // This saves the prover a long search.
+    invariant rows.size == course
+      and every done in 0..course { shows_course(books, rows[done], done) }
+
     attempt = account.course.attempt
     rows.push([
       attempt.title(),
@@ -252,13 +256,16 @@ spec fn lists(books: Ledger, rows: [List<Text>], standings: [Standing]) -> Bool 
     and every at, standing in standings { shows(books, rows[at], standing) }
 }
 
+spec fn shows_course(books: Ledger, row: [Text], course: Int) -> Bool {
+  row.size == 6
+    and row[0] == books.accounts[course].course.attempt.title()
+    and row[4] == with_decimal(books, books.accounts[course].converted)
+    and row[5] == where_it_went(books, course)
+}
+
 spec fn lists_courses(books: Ledger, rows: [List<Text>]) -> Bool {
-  rows.size == books.accounts.size and every at, account in books.accounts {
-    rows[at].size == 6
-      and rows[at][0] == account.course.attempt.title()
-      and rows[at][4] == with_decimal(books, account.converted)
-      and rows[at][5] == where_it_went(books, at)
-  }
+  rows.size == books.accounts.size
+    and every course, row in rows { shows_course(books, row, course) }
 }
 
 spec fn sent_to(destinations: [Destination], place: Place) -> Int {
