@@ -56,20 +56,37 @@ Python's `fractions` module routes the credit, and moves earlier matches when th
 3. Make the waivers small.
 4. Make the shortfalls small.
 
-Credit that's left over is elective. With splitting allowed, 600 courses take a few seconds. Keeping courses whole takes a search, which has no time limit and never settles for less than the best. Forty courses that each fit up to three requirements take up to a few seconds, but a hundred that each fit six can take too long to wait for.
+Credit that's left over is elective. With splitting allowed, 600 courses take a few seconds. Keeping courses whole takes a search, which has no time limit and never settles for less than the best. Forty courses that each fit up to three requirements usually take under a second, though a rare one takes much longer. A hundred that each fit six can take too long to wait for.
 
 ## What's proved
-These hold for every evaluation that's produced, whatever the Python answers.
+These hold for every report that's printed, whatever the Python answers. None of them says that a report is printed, so that's tested.
 
-- Every attempt on the transcript has one account. Its credit is exactly what was earned times its calendar's ratio, and exactly equals what's applied, elective and refused.
+**The policy.** The ratios, grades, requirements, waiver limits and equivalents that are used are those that the policy lists, with a line's own `max_waiver` or `may_split` ahead of the general one. The proof begins once the JSON is decoded, and takes it as given which names are the same.
+
+**Which credit counts.**
+- Every attempt on the transcript has one account. Its credit is exactly what was earned times its calendar's ratio.
+- An attempt is accepted only if it earned credit, has an accepted grade, and is of a course that the policy takes. A refused attempt gives the first of those that it lacks, or else is a repeat.
+- No more attempts are accepted under one equivalent than it allows, and none is refused as a repeat until that many are.
+- The attempts that count are the first, the latest or the best graded, as the policy says. Of equal grades the later counts, and within a term the lower row is the later.
+
+**Where it goes.**
+- A course's converted credit exactly equals what's applied, elective and refused.
 - No credit is spent twice: the shares add up to what each course gave and what each requirement got.
 - Refused credit goes nowhere. Accepted credit goes only to its equivalent's requirements, and to just one of them if it may not be split.
-- No more attempts are accepted under one equivalent than it allows, and none is refused as a repeat until that many are.
 - A requirement is met exactly when its gap is zero, and waived exactly when it has a gap that's within its limit. None is satisfied with no credit at all.
+
+**The report.** These proofs stop at the rows and cells of its tables. Spelling an amount or a destination, and laying the tables out as text, are only tested.
+- Each requirement has one row, under Satisfied or Remaining as its exact gap decides, with what it needs, what it got and any gap. So every waiver is shown.
+- Each attempt has one row. Its destinations are the ones that got its credit, and add up to exactly its converted credit. The totals are the sums over all attempts.
+- Rounding goes to the nearest, with halves going up. Rounding is only found to hide a gap if there is one, or to invent one if there isn't.
 
 **Checked on every run:** no elective credit could go straight to a requirement that has a gap.
 
 **Only tested:**
-- That the Python gives an answer, and that it's the best one. It's compared with a model that tries every assignment of small transcripts.
-- Reading the files, looking up a course's ratio, grade and equivalent, and choosing which of several attempts counts.
-- Printing the report, including its waivers, totals and notes on rounding.
+- That the Python gives an answer, and that it's the best one. The drawn transcripts have repeats, refused courses and mixed fractions.
+  - Small ones are compared with a model that tries every assignment.
+  - So are ones of 20 to 40 courses and a dozen requirements, where each course fits up to three requirements that are neighbors in a hidden order.
+  - At that size, where courses fit any three, it's only tested that every requirement is met when that's possible.
+- Decoding the two files, refusing a policy that contradicts itself, and comparing names without their case and spaces.
+- The report's text. Every cell of drawn reports is read back, and compared with one that's worked out separately.
+- Which requirements get a note on rounding, and the note's figures and wording. They're compared with a model, on transcripts that have split courses.
