@@ -75,7 +75,7 @@ These hold for every report that's printed, whatever the Python answers. None of
 - Refused credit goes nowhere. Accepted credit goes only to its equivalent's requirements, and to just one of them if it may not be split.
 - A requirement is met exactly when its gap is zero, and waived exactly when it has a gap that's within its limit. None is satisfied with no credit at all.
 
-**The report.** These proofs stop at the rows and cells of its tables. Spelling an amount or a destination, and laying the tables out as text, are only tested.
+**The report.** These proofs stop at the rows and cells of its tables. Writing out an amount or a course's list of destinations, and laying the tables out as text, are only tested.
 - Each requirement has one row, under Satisfied or Remaining as its exact gap decides, with what it needs, what it got and any gap. So every waiver is shown.
 - Each attempt has one row. Its destinations are the ones that got its credit, and add up to exactly its converted credit. The totals are the sums over all attempts.
 - Rounding goes to the nearest, with halves going up. Rounding is only found to hide a gap if there is one, or to invent one if there isn't.
