@@ -88,3 +88,12 @@ test "a space that can't be seen doesn't disguise a repeat" {
     "Cascade,MATH{space}151,2025-01,quarter,3,B",
   ]) == ["2", "repeat"]
 }
+
+test "nor does a soft hyphen, or a mark of text direction" {
+  lenient = policy_with(`"calendars"`, `"unlisted_courses": "elective", "calendars"`)
+  mark = each("\u{ad}", "\u{200e}")
+  expect outcomes(lenient, [
+    "Cascade,MATH 151,2024-09,quarter,3,A",
+    "Cas{mark}cade,MATH 151,2025-01,quarter,3,B",
+  ]) == ["2", "repeat"]
+}
