@@ -58,3 +58,38 @@ test "a waiver can't cover a whole requirement" {
   expect complaint(`"max_waiver": "1/3"`, `"max_waiver": 3`)
     == `all of "Humanities" could be waived, so give it a smaller max_waiver`
 }
+
+// Every character that has this Unicode property.
+fn characters_in(property: Str) -> List<Char> {
+  ranges = unicode.property_ranges(property) else panic("that's a property")
+  var characters = List<Char>()
+  for range in ranges.chunks(2) {
+    for code in range[0]..=range[1] {
+      characters.push(Char.of(u32(code)) else panic("that's a character"))
+    }
+  }
+
+  characters
+}
+
+const unseen_kinds: List<Text> = ["White_Space", "Default_Ignorable_Code_Point", "Control"]
+
+test "no character that can't be seen makes a name differ, wherever it is" {
+  // The last of these is between a letter and its accent.
+  (before, after) = each(("", "Cañada"), ("Ca", "ñada"), ("Cañada", ""), ("Can", "\u{303}ada"))
+  for unseen in characters_in(each(unseen_kinds)) {
+    expect key("{before}{unseen}{after}") == key("Cañada")
+  }
+}
+
+test "a name with nothing to see is blank, so it can't make a blank grade pass" {
+  for unseen in characters_in(each(unseen_kinds)) {
+    expect complaint(`"P"`, json.encode("{unseen}")) == `"accepted_grades[7]": can't be blank`
+  }
+}
+
+test "a letter, a digit or a sign does make a name differ" {
+  for seen in characters_in(each("Cased_Letter", "Number", "Punctuation", "Math_Symbol")) {
+    expect key("B{seen}") != key("B")
+  }
+}
