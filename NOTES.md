@@ -16,7 +16,7 @@
 7. A student isn't left short by a poor match. If moving credit would satisfy a requirement, and cost none that's listed before it, the credit is moved.
 
 ## Other rules
-- Colleges, courses, calendars, grades and requirements are compared without regard to case or spaces, even zero-width ones. A policy that lists one twice is refused, and so is one with an unknown field.
+- Colleges, courses, calendars, grades and requirements are compared without regard to case, spaces or characters that can't be seen, such as a soft hyphen. A name that has nothing else is blank. A policy that lists one twice is refused, and so is one with an unknown field.
 - A policy is refused if a requirement's `max_waiver` is as large as the requirement.
 - A calendar that has no ratio stops the run, even on a course that would be refused.
 - An attempt with no credits, or with a blank or unlisted grade, is refused. A course is accepted or refused as a whole.

@@ -3,7 +3,7 @@ import json { Json }
 import unicode
 import ./fraction { Fraction }
 
-pub type Name = Text where not it.is_blank(), "can't be blank"
+pub type Name = Text where not key(it).is_empty(), "can't be blank"
 type Positive = Fraction where not it.is_zero(), "must be more than 0"
 
 type Times = Int where it >= 1
@@ -57,15 +57,21 @@ pub fn CourseKey.of(college: Str, course: Str) -> CourseKey {
   CourseKey { college: key(college), course: key(course) }
 }
 
-// "MATH 151" and "math151" have the same key. `is_blank` also knows the zero-width spaces that come
-// with pasted text, which `is_space` doesn't.
+// "MATH 151" and "math151" have the same key.
 fn key(name: Str) -> Text {
-  var unspaced = ""
-  for letter in unicode.name_key(name).chars {
-    if not "{letter}".is_blank() { unspaced.push_char(letter) }
+  var visible = ""
+  for letter in name.chars {
+    if is_visible(letter) { visible.push_char(letter) }
   }
 
-  unspaced
+  unicode.name_key(visible)
+}
+
+// The ignorable characters come with pasted text: zero-width spaces, soft hyphens and the like.
+fn is_visible(letter: Char) -> Bool {
+  not letter.is_space()
+    and not unicode.is_default_ignorable(letter)
+    and unicode.category(letter) is not :control
 }
 
 pub type Policy {
