@@ -1,79 +1,62 @@
 """Reaches a target for each requirement, when some courses can't be split.
 
-That's as hard as bin covering, so this is a search. A flow, which may split anything, proposes an answer. If it
-splits a course that it mustn't, the search tries one course in and out of one requirement, and asks again.
+A flow, which may split anything, settles most cases. If it splits a course that it mustn't, the problem is as hard as
+bin covering, and takes a search. That only looks for how many courses of each size a requirement gets. Flows then say
+which ones, so no time goes on trying equal courses in each other's places.
 """
-import sys
-from collections import Counter, defaultdict, deque
+from collections import defaultdict, deque
+from functools import cache
 
-from .bounds import is_hopeless
 from .flow import Flow
-
-# The search goes three calls deeper for each choice, so a long transcript would pass Python's default of 1,000.
-sys.setrecursionlimit(2**31 - 1)
+from .quotas import find_quotas
 
 
 class Search:
     def __init__(self):
-        self.answers = {}
-        self.out_of_reach = defaultdict(list)
+        self._solve = cache(solve)
 
     def cover(self, courses, targets):
         """Returns the credit for each (course, requirement) that gives exactly these targets, or None if none does."""
         courses, targets, matches = place_forced(courses, targets)
         for members, wanted in independent_groups(courses, targets):
-            answer = self._recall_or_solve(members, wanted)
+            answer = self._solve(members, wanted)
             if answer is None:
                 return None
             matches |= answer
         return matches
 
-    def _recall_or_solve(self, courses, targets):
-        if (courses, targets) in self.answers:
-            return self.answers[courses, targets]
 
-        # Courses that couldn't reach some targets can't reach higher ones.
-        failures = self.out_of_reach[courses]
-        wanted = dict(targets)
-        if any(all(wanted.get(requirement, 0) >= target for requirement, target in failed) for failed in failures):
-            return None
-
-        answer = self._solve(courses, wanted)
-        if answer is None:
-            failures.append(targets)
-        else:
-            self.answers[courses, targets] = answer
-        return answer
-
-    def _solve(self, courses, targets):
-        flow = Flow(courses)
-        if not flow.fill(targets):
-            return None
-
-        whole = [course for course in courses if not course.may_split]
-        if all(len(flow.given[course.number]) <= 1 for course in whole):
-            return flow.matches()
-        if is_hopeless(courses, targets):
-            return None
-
-        # Settling one requirement at a time, beginning with the narrowest, leads to the same subproblems most often.
-        choices = Counter(requirement for course in whole for requirement in course.toward)
-        requirement = min(choices, key=lambda requirement: (choices[requirement], requirement))
-        chosen = max((course for course in whole if requirement in course.toward), key=lambda course: course.credits)
-
-        # Either the chosen course serves that requirement, or none that's like it does.
-        placed = [
-            course._replace(toward=frozenset([requirement])) if course is chosen else course for course in courses
-        ]
-        barred = [
-            course._replace(toward=course.toward - {requirement}) if course.is_like(chosen) else course
-            for course in courses
-        ]
-        for branch in [placed, barred] if requirement in flow.given[chosen.number] else [barred, placed]:
-            matches = self.cover(branch, targets)
-            if matches is not None:
-                return matches
+def solve(courses, wanted):
+    targets = dict(wanted)
+    flow = Flow(courses)
+    if not flow.fill(targets):
         return None
+
+    whole = [course for course in courses if not course.may_split]
+    if all(len(flow.given[course.number]) <= 1 for course in whole):
+        return flow.matches()
+
+    quotas = find_quotas(courses, targets)
+    if quotas is None:
+        return None
+
+    flow = Flow(place_by_quota(whole, quotas) + [course for course in courses if course.may_split])
+    if not flow.fill(targets):
+        raise AssertionError("the quotas were made to reach the targets")
+    return flow.matches()
+
+
+def place_by_quota(courses, quotas):
+    """Returns the courses that fill the quotas, each tied to one requirement."""
+    by_number = {course.number: course for course in courses}
+    placed = []
+    for credits in sorted({course.credits for course in courses}):
+        # A flow of ones into whole numbers splits nothing.
+        flow = Flow([course._replace(credits=1) for course in courses if course.credits == credits])
+        if not flow.fill({requirement: quota for (requirement, size), quota in quotas.items() if size == credits}):
+            raise AssertionError("the quotas were made from these courses")
+        placed += [by_number[number]._replace(toward=frozenset([place])) for number, place in flow.matches()]
+    return placed
 
 
 def place_forced(courses, targets):
