@@ -28,7 +28,11 @@ class Plan:
     def promise(self, requirement, total):
         """Promises a total, if that can be done without breaking an earlier promise."""
         promises = {**self.promises, requirement: total}
-        matches = self.search.cover(self.courses, promises)
+
+        # Often no whole course has to move, and finding that out takes no search.
+        matches = self.search.cover(self._as_placed(requirement), promises)
+        if matches is None:
+            matches = self.search.cover(self.courses, promises)
         if matches is None:
             return False
         self.promises, self.matches = promises, matches
