@@ -249,3 +249,32 @@ test "nor where each course fits many requirements, and the answer takes seconds
   (world, best) = crowded_world(edit rng)
   expect actual(world) == expected(world, best)
 }
+
+// Each course is its credits, the goals that it fits, and whether it may be split.
+fn matched(needs: [Int], courses: [(Int, List<Int>, Bool)]) -> List<Text> {
+  actual(World {
+    parts_per_credit: 1,
+    repeats: :first,
+    goals: needs.map(parts => Goal { parts, waivable: 0 }),
+    classes: courses.map(((_, toward, may_split)) => Class { toward, may_split, times: 1 }),
+    rows: List.filled_by(courses.size, class => worlds.Row {
+      college: "X",
+      class,
+      month: 0,
+      calendar: :semester,
+      parts: courses[class].0,
+      grade: "A",
+    }),
+  })
+}
+
+// The drawn worlds hardly ever reach these two.
+test "the search goes back on giving a requirement a whole course" {
+  expect matched([6, 4, 7], [(9, [0, 1, 2], true), (3, [0, 1], false), (9, [1, 2], false)])
+    == ["6 met", "4 met", "7 met"]
+}
+
+test "the search has all the credit of two alike courses that may be split" {
+  expect matched([2, 3], [(1, [0, 1], true), (3, [0, 1], false), (1, [0, 1], true)])
+    == ["2 met", "3 met"]
+}
