@@ -56,12 +56,12 @@ Python's `fractions` module routes the credit, and moves earlier matches when th
 3. Make the waivers small.
 4. Make the shortfalls small.
 
-Credit that's left over is elective. With splitting allowed, 600 courses take a few seconds. Keeping courses whole takes a search, which has no time limit and never settles for less than the best. Forty courses that each fit up to three requirements usually take under a second, though a rare one takes much longer. A hundred that each fit six can take too long to wait for.
+Credit that's left over is elective. With splitting allowed, 600 courses take a few seconds. Keeping courses whole takes a search, which has no time limit and never settles for less than the best. A transcript of up to 60 courses usually takes a few seconds at most, though a rare one takes a minute or more. A hundred courses that each fit six requirements can take too long to wait for.
 
 ## What's proved
-These hold for every report that's printed, whatever the Python answers. None of them says that a report is printed, so that's tested.
+These hold for every report that's printed, whatever the Python answers. None of them says that a report is printed, so that's tested. They all take it as given that the files were read correctly, and which names are the same. So a course that's spelled in two ways, such as `MATH 151` and `MATH-151`, is two courses, and can count twice if unlisted courses are electives.
 
-**The policy.** The ratios, grades, requirements, waiver limits and equivalents that are used are those that the policy lists, with a line's own `max_waiver` or `may_split` ahead of the general one. The proof begins once the JSON is decoded, and takes it as given which names are the same.
+**The policy.** The ratios, grades, requirements, waiver limits and equivalents that are used are those that the policy lists, with a line's own `max_waiver` or `may_split` ahead of the general one.
 
 **Which credit counts.**
 - Every attempt on the transcript has one account. Its credit is exactly what was earned times its calendar's ratio.
@@ -77,7 +77,7 @@ These hold for every report that's printed, whatever the Python answers. None of
 
 **The report.** These proofs stop at the rows and cells of its tables. Writing out an amount or a course's list of destinations, and laying the tables out as text, are only tested.
 - Each requirement has one row, under Satisfied or Remaining as its exact gap decides, with what it needs, what it got and any gap. So every waiver is shown.
-- Each attempt has one row. Its destinations are the ones that got its credit, and add up to exactly its converted credit. The totals are the sums over all attempts.
+- Each attempt has one row, though the term, grade and earned credit that it shows are only tested. Its destinations are the ones that got its credit, and add up to exactly its converted credit. The totals are the sums over all attempts.
 - Rounding goes to the nearest, with halves going up. Rounding is only found to hide a gap if there is one, or to invent one if there isn't.
 
 **Checked on every run:** no elective credit could go straight to a requirement that has a gap.
@@ -87,6 +87,7 @@ These hold for every report that's printed, whatever the Python answers. None of
   - Small ones are compared with a model that tries every assignment.
   - So are ones of 20 to 40 courses and a dozen requirements, where each course fits up to three requirements that are neighbors in a hidden order.
   - At that size, where courses fit any three, it's only tested that every requirement is met when that's possible.
-- Decoding the two files, refusing a policy that contradicts itself, and comparing names without their case and spaces.
+  - Ones of 20 to 30 whole courses, which each fit many of six to nine requirements, are compared with a model too, and each has to finish within a minute.
+- Decoding the two files, refusing a policy that contradicts itself, and comparing names without their case, spaces and invisible characters.
 - The report's text. Every cell of drawn reports is read back, and compared with one that's worked out separately.
 - Which requirements get a note on rounding, and the note's figures and wording. They're compared with a model, on transcripts that have split courses.
