@@ -1,13 +1,7 @@
 # Notes
 
 ## Open questions about the spec
-- **Which requirement wins when there isn't credit for all?** The spec doesn't say. The one that the policy lists first does, even if giving it up would satisfy two later ones.
-- **Does a failed retake cancel an earlier pass?** It doesn't. Only attempts with an accepted grade compete under the repeat rule.
-- **May a waiver free credit for another requirement?** Only if that other requirement is then satisfied too. A waiver is never created just to bring another requirement closer.
-- **Is there a limit on waivers in all?** There isn't. Each requirement has its own limit, so several can be waived at once.
-- **Should the repeat with more credit count?** Credit plays no part. The repeat rule is settled before matching, so an A for 2 credits beats a B for 3, even if that leaves a requirement short.
 - **Should punctuation tell names apart?** It does, even a curly apostrophe from a straight one. So `MATH-151` isn't a repeat of `MATH 151`: it's refused as unlisted, or counts again if unlisted courses are electives.
-- **Should a long search give up?** It doesn't. It runs until it has the best matching, however long that takes.
 
 ## Rules that must always hold
 1. All of a course's converted credit is accounted for, exactly, as applied, elective or refused.
@@ -24,7 +18,13 @@
 - A calendar that has no ratio stops the run, even on a course that would be refused.
 - An attempt with no credits, or with a blank or unlisted grade, is refused. A course is accepted or refused as a whole.
 - Of two attempts with equal grades, the later counts. Within one term, the lower row is the later.
+- A retake without an accepted grade never cancels an earlier pass, even under `"latest"`.
+- Credit plays no part in choosing which repeat counts. An A for 2 credits beats a B for 3, even if that leaves a requirement short.
 - An unlisted elective counts once.
+- When there isn't credit for all, the requirement that's listed first wins, even at the cost of two later ones.
+- A waiver frees credit only if that satisfies another requirement, and never just to bring one closer.
+- Each requirement has its own limit on waivers, with no limit in all.
+- The search never gives up, and never settles for less than the best.
 - A requirement never gets more than it needs. The rest of a course that can't be split is elective.
 - Extra columns in a transcript are ignored.
 - A decimal is rounded half up to two places, and is only shown beside the exact amount. The notes on rounding try two places, then one, then whole credits, and show the first that misleads. They look at the gap before any waiver.

@@ -46,7 +46,7 @@ The **policy** is JSON.
 | `max_waiver` | The largest gap that's waived in each requirement. A requirement can have its own | `0` |
 | `repeats` | Which attempt at a repeated course counts: `"best_grade"`, `"first"` or `"latest"` | `"best_grade"` |
 
-An equivalent can also say how many `times` it may count (1 by default), and list under `same_as` the other names of the same course, such as at another college. Taking one of those is a repeat.
+An equivalent can also say how many `times` it may count (1 by default), and list under `same_as` the other names of the same course, such as at another college. Taking one of those is a repeat. A retake without an accepted grade never cancels an earlier pass, even under `"latest"`.
 
 ## How credit is matched
 Python's `fractions` module routes the credit, and moves earlier matches when that helps. These are its goals. Each outranks those below it, and within each, an earlier requirement outranks the later ones.
