@@ -209,7 +209,8 @@ fn read_equivalents(file: PolicyFile, positions: Map<Text, Size>) -> Map<CourseK
   equivalents
 }
 
-// Files the equivalent under each of the course's names.
+// Files the equivalent under each of the course's names. They may repeat each other, but not an
+// earlier line's.
 fn add_names(
   edit equivalents: Map<CourseKey, Equivalent>,
   line: EquivalentLine,
@@ -226,6 +227,12 @@ fn add_names(
   }
 
   names = [CourseName { college: line.college, course: line.course }] + line.same_as
+  for name in names {
+    if equivalents.has(CourseKey.of(name.college, name.course)) {
+      fail Inconsistent { message: "the course {name.college} {name.course} is listed twice" }
+    }
+  }
+
   for at, name in names {
     invariant every course: CourseKey {
       if any done in names[..at] { course == CourseKey.of(done.college, done.course) } {
@@ -235,12 +242,7 @@ fn add_names(
       }
     }
 
-    course = CourseKey.of(name.college, name.course)
-    if equivalents.has(course) {
-      fail Inconsistent { message: "the course {name.college} {name.course} is listed twice" }
-    }
-
-    equivalents[course] = equivalent
+    equivalents[CourseKey.of(name.college, name.course)] = equivalent
   }
 }
 

@@ -47,6 +47,18 @@ test "a policy that contradicts itself is refused" {
     == `Cascade MUSC 140 counts toward "Art", which isn't a requirement`
 }
 
+test "one equivalent may name a course more than once" {
+  other_name = `{ "college": "Lakeside", "course": "PHI 100" }`
+  again = each(other_name, `{ "college": "Cascade", "course": "phil101" }`)
+  policy = Policy.read(policy_with(other_name, "{again}, {other_name}"))
+  expect policy.equivalents == Policy.read(policy_text()).equivalents
+}
+
+test "two equivalents may not name one course, even if they say the same of it" {
+  line = `{ "college": "Cascade", "course": "MUSC 140", "toward": ["Arts"] }`
+  expect complaint(line, "{line}, {line}") == "the course Cascade MUSC 140 is listed twice"
+}
+
 test "a bad value or a misspelled rule is refused" {
   expect complaint(`"2/3"`, "0") == `"calendars.quarter": must be more than 0`
   expect complaint(`"credits": 10`, `"credits": -10`).starts_with(`"requirements[2].credits": must`)
