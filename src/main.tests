@@ -73,3 +73,137 @@ test "a matching that breaks a rule is a failure, and nothing is printed" with s
     }
   })
 }
+
+const math_151 = `{"college": "Cascade", "course": "MATH 151", "toward": ["Calculus"]}`
+
+// A policy that only requires 3 credits of Calculus.
+fn calculus_policy(equivalents: Str, unlisted: Str = "elective") -> Text {
+  """
+    \{
+      "calendars": \{"semester": 1, "quarter": "2/3"},
+      "accepted_grades": ["A", "B+", "B", "B-", "C"], "unlisted_courses": "{unlisted}",
+      "requirements": [\{"name": "Calculus", "credits": 3}], "equivalents": [{equivalents}]
+    }
+    """
+}
+
+fn with_files(rules: Str, rows: [Str], scene: fn()) {
+  scenarios.run(main, autostart: false, () => {
+    write_file("policy", rules)
+    write_file("transcript", transcript_of(rows))
+    scene()
+  })
+}
+
+fn expect_calculus_met(rules: Str, rows: [Str], courses_and_totals: Str) {
+  stdout = """
+    Satisfied
+      Requirement  Needs  Applied  Waived
+      Calculus     3      3
+
+    Remaining
+      none
+
+    Where rounding each course would mislead
+      none
+
+    {courses_and_totals}
+
+    """
+  with_files(rules, rows, () => {
+    expect run_command("policy transcript") == CommandResult { stdout }
+  })
+}
+
+test "a hyphen doesn't hide a repeat" with scenarios {
+  rules = calculus_policy(math_151)
+  rows: List<Str> = [
+    "Cascade,MATH 151,2024-09,semester,3,C",
+    "Cascade,MATH-151,2025-01,semester,3,A",
+  ]
+  expect_calculus_met(rules, rows, """
+    Courses
+      Course            Term     Grade  Earned      Converted  Where it went
+      Cascade MATH 151  2024-09  C      3 semester  3          refused: repeat of a course that already counts
+      Cascade MATH-151  2025-01  A      3 semester  3          3 to Calculus
+
+    Totals
+      Converted  Applied  Elective  Refused
+      6          3        0         3
+    """)
+}
+
+test "a curly apostrophe doesn't hide an approved course" with scenarios {
+  rules = calculus_policy(math_151.replace("Cascade", "St. Mary's"))
+  rows: List<Str> = [
+    "St. Mary’s,MATH 151,2024-09,semester,3,B",
+    "St Marys,ART 100,2024-09,semester,2,A",
+    "St. Mary's,ART–100,2025-01,semester,2,B",
+  ]
+  expect_calculus_met(rules, rows, """
+    Courses
+      Course               Term     Grade  Earned      Converted  Where it went
+      St. Mary’s MATH 151  2024-09  B      3 semester  3          3 to Calculus
+      St Marys ART 100     2024-09  A      2 semester  2          2 elective
+      St. Mary's ART–100   2025-01  B      2 semester  2          refused: repeat of a course that already counts
+
+    Totals
+      Converted  Applied  Elective  Refused
+      7          3        2         2
+    """)
+}
+
+test "marks keep digits apart, and an ampersand isn't a mark" with scenarios {
+  rules = calculus_policy(`{"college": "Tech", "course": "6.01", "toward": ["Calculus"]}`)
+  rows: List<Str> = [
+    "Tech,6-01,2024-09,semester,3,A",
+    "Tech,6 - 01,2025-01,semester,3,B",
+    "Tech,60.1,2025-01,semester,3,A",
+    "Tech,601,2025-01,semester,3,A",
+    "Tech,MATH& 141,2025-01,quarter,5,A",
+    "Tech,MATH 141,2025-04,quarter,5,A",
+  ]
+  expect_calculus_met(rules, rows, """
+    Courses
+      Course          Term     Grade  Earned      Converted     Where it went
+      Tech 6-01       2024-09  A      3 semester  3             3 to Calculus
+      Tech 6 - 01     2025-01  B      3 semester  3             refused: repeat of a course that already counts
+      Tech 60.1       2025-01  A      3 semester  3             3 elective
+      Tech 601        2025-01  A      3 semester  3             3 elective
+      Tech MATH& 141  2025-01  A      5 quarter   3 1/3 (3.33)  3 1/3 elective
+      Tech MATH 141   2025-04  A      5 quarter   3 1/3 (3.33)  3 1/3 elective
+
+    Totals
+      Converted       Applied  Elective        Refused
+      18 2/3 (18.67)  3        12 2/3 (12.67)  3
+    """)
+}
+
+test "a policy may give another spelling under same_as" with scenarios {
+  same_as = `"same_as": [{"college": "Cascade", "course": "MATH-151"}]`
+  rules = calculus_policy(math_151.replace("}", ", {same_as}}"), unlisted: "refused")
+  rows: List<Str> = ["Cascade,Math. 151,2024-09,quarter,5,B"]
+  expect_calculus_met(rules, rows, """
+    Courses
+      Course             Term     Grade  Earned     Converted     Where it went
+      Cascade Math. 151  2024-09  B      5 quarter  3 1/3 (3.33)  3 to Calculus; 1/3 elective
+
+    Totals
+      Converted     Applied  Elective    Refused
+      3 1/3 (3.33)  3        1/3 (0.33)  0
+    """)
+}
+
+test "two equivalents that differ only by a mark are listed twice" with scenarios {
+  hyphenated = `{"college": "Cascade", "course": "MATH-151", "toward": []}`
+  rules = calculus_policy("{math_151}, {hyphenated}")
+  with_files(rules, ["Cascade,MATH 151,2024-09,semester,3,A"], () => {
+    expect_refusal("policy transcript", "policy: the course Cascade MATH-151 is listed twice")
+  })
+}
+
+test "a course with nothing but marks is blank" with scenarios {
+  with_files(calculus_policy(math_151), ["Cascade,--,2024-09,semester,3,A"], () => {
+    expect_refusal("policy transcript", "transcript: course: can't be blank, on line 2")
+  })
+}
