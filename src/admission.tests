@@ -1,5 +1,8 @@
+import random
 import ./samples { policy_text, policy_with, transcript_of }
+import ./spellings { respelled }
 import ./transcript
+import ./worlds { one_of }
 
 // Each row's converted credit, or the reason that it's refused.
 fn outcomes(policy: Str, rows: [Str]) -> List<Text> {
@@ -96,4 +99,30 @@ test "nor does a soft hyphen, or a mark of text direction" {
     "Cascade,MATH 151,2024-09,quarter,3,A",
     "Cas{mark}cade,MATH 151,2025-01,quarter,3,B",
   ]) == ["2", "repeat"]
+}
+
+test "however both files spell a course, it counts just as often as it may" (seed: u64) {
+  var rng = random.new(seed)
+
+  // This course may count twice, and any other once.
+  listed = "\"{respelled(edit rng, "St Marys")}\", \"course\": \"{respelled(edit rng, "6.01")}\""
+  lenient = preferring("first")
+    .replace(`"Lakeside", "course": "PED 100"`, listed)
+    .replace(`"calendars"`, `"unlisted_courses": "elective", "calendars"`)
+
+  var rows = List<Text>(), expected = List<Text>(), taken = List<(Str, Str)>()
+  for _ in 0..30 {
+    college = one_of(edit rng, ["St Marys", "St Mary"])
+    course = one_of(edit rng, ["6.01", "60.1", "601", "MATH 141", "MATH& 141"])
+    rows.push(
+      "\"{respelled(edit rng, college)}\",\"{respelled(edit rng, course)}\",2025-01,semester,3,A"
+    )
+
+    times = if college == "St Marys" and course == "6.01" { 2 } else { 1 }
+    is_repeat = taken.count(earlier => earlier == (college, course)) >= times
+    expected.push(if is_repeat { "repeat" } else { "3" })
+    taken.push((college, course))
+  }
+
+  expect outcomes(lenient, rows.map(row => row[..])) == expected
 }

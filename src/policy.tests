@@ -1,4 +1,6 @@
+import random
 import ./samples { policy_text, policy_with }
+import ./spellings { characters_in, marks, respelled, unseen_kinds }
 
 fn complaint(before: Str, after: Str) -> Text {
   _ = Policy.read(policy_with(before, after)) catch e {
@@ -71,26 +73,13 @@ test "a waiver can't cover a whole requirement" {
     == `all of "Humanities" could be waived, so give it a smaller max_waiver`
 }
 
-// Every character that has this Unicode property.
-fn characters_in(property: Str) -> List<Char> {
-  ranges = unicode.property_ranges(property) else panic("that's a property")
-  var characters = List<Char>()
-  for range in ranges.chunks(2) {
-    for code in range[0]..=range[1] {
-      characters.push(Char.of(u32(code)) else panic("that's a character"))
-    }
-  }
-
-  characters
-}
-
-const unseen_kinds: List<Text> = ["White_Space", "Default_Ignorable_Code_Point", "Control"]
-
 test "no character that can't be seen makes a name differ, wherever it is" {
   // The last of these is between a letter and its accent.
   (before, after) = each(("", "Cañada"), ("Ca", "ñada"), ("Cañada", ""), ("Can", "\u{303}ada"))
   for unseen in characters_in(each(unseen_kinds)) {
-    expect key("{before}{unseen}{after}") == key("Cañada")
+    name = "{before}{unseen}{after}"
+    expect key(name) == key("Cañada")
+    expect CourseKey.of(name, name) == CourseKey.of("Cañada", "Cañada")
   }
 }
 
@@ -104,4 +93,66 @@ test "a letter, a digit or a sign does make a name differ" {
   for seen in characters_in(each("Cased_Letter", "Number", "Punctuation", "Math_Symbol")) {
     expect key("B{seen}") != key("B")
   }
+}
+
+// Every name of up to four of these characters, with and without a period between two digits. No
+// two of them are the same name. The last digit is Arabic.
+fn short_names() -> List<Text> {
+  digits: List<Str> = ["0", "1", "\u{663}"]
+  var names = List<Text>(), shorter: List<Text> = [""]
+  for _ in 0..4 {
+    var longer = List<Text>()
+    for name in shorter {
+      for next in ["a", "&"] { longer.push("{name}{next}") }
+      for digit in digits {
+        longer.push("{name}{digit}")
+        if digits.any(last => name.ends_with(last)) { longer.push("{name}.{digit}") }
+      }
+    }
+
+    names += longer
+    shorter = longer
+  }
+
+  names
+}
+
+test "a name is the same as its other spellings, and as no other name" (seed: u64) {
+  var rng = random.new(seed), colleges = Set<Text>(), courses = Set<Text>()
+  for name in short_names() {
+    found = CourseKey.of(respelled(edit rng, name), respelled(edit rng, name))
+    expect found == CourseKey.of(name, name)
+    expect colleges.add(found.college) and courses.add(found.course)
+  }
+}
+
+test "in a college or a course, all that isn't a mark counts as it does in other names" {
+  all_marks = Set.of(marks())
+  kind =
+    each("Cased_Letter", "Modifier_Letter", "Combining_Mark", "Number", "Punctuation", "Symbol")
+  for seen in characters_in(kind).filter(letter => not all_marks.has(letter)) {
+    name = "N{seen}1{seen}1"
+    expect CourseKey.of(name, name) == CourseKey { college: key(name), course: key(name) }
+  }
+}
+
+test "a college or a course with nothing to see but marks is blank" {
+  (name, field) = each(
+    ("Cascade", "equivalents[0].college"),
+    ("ENGL 111", "equivalents[0].course"),
+    ("Lakeside", "equivalents[1].same_as[0].college"),
+    ("PHI 100", "equivalents[1].same_as[0].course"),
+  )
+  for mark in marks() {
+    expect complaint(name, "{mark} \u{200b}{mark}") == "\"{field}\": can't be blank"
+  }
+}
+
+test "in a calendar or a requirement, each mark is a name of its own" {
+  ratios = marks().map(mark => "\"{mark}\": 1").join(", ")
+  expect complaint(`"semester": 1`, ratios) == "accepted"
+
+  arts = `{ "name": "Arts", "credits": 3 }`
+  lines = marks().map(mark => arts.replace("Arts", "{mark}")).join(", ")
+  expect complaint(arts, "{arts}, {lines}") == "accepted"
 }

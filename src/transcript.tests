@@ -1,4 +1,5 @@
 import ./samples { transcript_of }
+import ./spellings { marks }
 
 test "columns come in any order, and others are ignored" {
   [attempt] = read(
@@ -16,6 +17,14 @@ test "a bad cell is refused, with its line and column" {
     ("Cascade,,2025-01,quarter,4,A", "course"),
   )
   expect read(transcript_of([row])) fails csv.RecordError { line: 2, column: name, .. }
+}
+
+test "a college or a course with nothing to see but marks is refused" {
+  (cell, name) = each(("Cascade", "college"), ("PHIL 101", "course"))
+  for mark in marks() {
+    row = "Cascade,PHIL 101,2025-01,quarter,4,A".replace(cell, "\"{mark} \u{200b}{mark}\"")
+    expect read(transcript_of([row])) fails csv.RecordError { line: 2, column: name, .. }
+  }
 }
 
 test "a file with no header isn't taken for an empty transcript" {
