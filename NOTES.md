@@ -1,7 +1,7 @@
 # Notes
 
 ## Open questions about the spec
-- **Should punctuation tell names apart?** It does, even a curly apostrophe from a straight one. So `MATH-151` isn't a repeat of `MATH 151`: it's refused as unlisted, or counts again if unlisted courses are electives.
+None.
 
 ## Rules that must always hold
 1. All of a course's converted credit is accounted for, exactly, as applied, elective or refused.
@@ -11,9 +11,11 @@
 5. A requirement is judged on exact credit, never on a rounded figure.
 6. A gap is waived only within the policy's limit, and every waiver is shown.
 7. A student isn't left short by a poor match. If moving credit would satisfy a requirement, and cost none that's listed before it, the credit is moved.
+8. Attempts whose names differ only by ignored marks are one course. Names that README.md's rules tell apart are never merged, unless `same_as` joins them.
 
 ## Other rules
-- Colleges, courses, calendars, grades and requirements are compared without regard to case, spaces or characters that can't be seen, such as a soft hyphen. A name that has nothing else is blank. A policy that lists one twice is refused, and so is one with an unknown field.
+- Colleges, courses, calendars, grades and requirements are compared without regard to case, spaces or characters that can't be seen, such as a soft hyphen. A name that has nothing else is blank. A policy that lists one twice is refused, unless it's a course within one equivalent. So is a policy with an unknown field.
+- The digits that a mark keeps apart are 0 to 9 in any script. A Roman numeral or a superscript isn't one.
 - A policy is refused if a requirement's `max_waiver` is as large as the requirement.
 - A calendar that has no ratio stops the run, even on a course that would be refused.
 - An attempt with no credits, or with a blank or unlisted grade, is refused. A course is accepted or refused as a whole.

@@ -4,6 +4,10 @@ import unicode
 import ./fraction { Fraction }
 
 pub type Name = Text where not key(it).is_empty(), "can't be blank"
+
+// A college's name or a course's code.
+pub type CatalogName = Text where not catalog_key(it).is_empty(), "can't be blank"
+
 type Positive = Fraction where not it.is_zero(), "must be more than 0"
 
 type Times = Int where it >= 1
@@ -27,11 +31,11 @@ data PolicyFile is Json {
 }
 
 data RequirementLine { name: Name, credits: Positive, max_waiver: Fraction? }
-data CourseName { college: Name, course: Name }
+data CourseName { college: CatalogName, course: CatalogName }
 
 data EquivalentLine {
-  college: Name,
-  course: Name,
+  college: CatalogName,
+  course: CatalogName,
   toward: List<Name>,
   may_split: Bool?,
   times: Times = 1,
@@ -50,11 +54,11 @@ pub data Equivalent {
   times: Times,        // how many attempts can count
 }
 
-// Identifies a course, however its college and code are capitalized or spaced.
+// Identifies a course, however its college and code are capitalized, spaced or marked.
 pub data CourseKey { college: Text, course: Text }
 
 pub fn CourseKey.of(college: Str, course: Str) -> CourseKey {
-  CourseKey { college: key(college), course: key(course) }
+  CourseKey { college: catalog_key(college), course: catalog_key(course) }
 }
 
 // "MATH 151" and "math151" have the same key.
@@ -65,6 +69,32 @@ fn key(name: Str) -> Text {
   }
 
   unicode.name_key(visible)
+}
+
+// Also ignores marks, so "MATH-151" is "MATH 151". But between two digits, any run of them becomes
+// one hyphen, so that "6.01" is "6 - 01", and isn't "60.1" or "601".
+fn catalog_key(name: Str) -> Text {
+  var kept = "", ends_in_digit = false, is_after_mark = false
+  for letter in name.chars {
+    if is_mark(letter) {
+      is_after_mark = true
+    } else if is_visible(letter) {
+      is_digit = unicode.is_digit(letter)
+      if ends_in_digit and is_after_mark and is_digit { kept.push('-') }
+      kept.push_char(letter)
+      ends_in_digit = is_digit
+      is_after_mark = false
+    }
+  }
+
+  unicode.name_key(kept)
+}
+
+fn is_mark(letter: Char) -> Bool { is_dash(letter) or letter is '.' | ',' | '\'' | '‘' | '’' }
+
+// Unicode counts the minus sign as a symbol, and not as punctuation.
+fn is_dash(letter: Char) -> Bool {
+  unicode.category(letter) is :dash_punctuation or letter == '\u{2212}'
 }
 
 // The ignorable characters come with pasted text: zero-width spaces, soft hyphens and the like.

@@ -89,7 +89,7 @@ test "a name with nothing to see is blank, so it can't make a blank grade pass" 
   }
 }
 
-test "a letter, a digit or a sign does make a name differ" {
+test "a letter, a digit or a sign does make a calendar or a requirement differ" {
   for seen in characters_in(each("Cased_Letter", "Number", "Punctuation", "Math_Symbol")) {
     expect key("B{seen}") != key("B")
   }

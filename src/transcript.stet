@@ -2,11 +2,11 @@
 import csv
 import time
 import ./fraction { Fraction }
-import ./policy { Name }
+import ./policy { CatalogName, Name }
 
 pub data Attempt {
-  college: Name,
-  course: Name,
+  college: CatalogName,
+  course: CatalogName,
   term: time.YearMonth,
   calendar: Name,
   credits: Fraction,  // as the college that taught the course counts them
