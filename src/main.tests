@@ -207,3 +207,25 @@ test "a course with nothing but marks is blank" with scenarios {
     expect_refusal("policy transcript", "transcript: course: can't be blank, on line 2")
   })
 }
+
+test "a grade's minus may be any dash, and is shown as it was written" with scenarios {
+  rules = calculus_policy(math_151)
+  rows: List<Str> = [
+    "Cascade,MATH 151,2024-09,semester,3,B−",
+    "Cascade,ART 100,2024-09,semester,2,C–",
+    "Cascade,ART 101,2024-09,semester,2,B",
+    "Cascade,ART 101,2025-01,semester,2,B–",
+  ]
+  expect_calculus_met(rules, rows, """
+    Courses
+      Course            Term     Grade  Earned      Converted  Where it went
+      Cascade MATH 151  2024-09  B−     3 semester  3          3 to Calculus
+      Cascade ART 100   2024-09  C–     2 semester  2          refused: grade isn't accepted
+      Cascade ART 101   2024-09  B      2 semester  2          2 elective
+      Cascade ART 101   2025-01  B–     2 semester  2          refused: repeat of a course that already counts
+
+    Totals
+      Converted  Applied  Elective  Refused
+      9          3        2         4
+    """)
+}
