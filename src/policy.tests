@@ -1,6 +1,6 @@
 import random
 import ./samples { policy_text, policy_with }
-import ./spellings { characters_in, marks, respelled, unseen_kinds }
+import ./spellings { characters_in, dashes, marks, respelled, unseen_kinds }
 
 fn complaint(before: Str, after: Str) -> Text {
   _ = Policy.read(policy_with(before, after)) catch e {
@@ -155,4 +155,35 @@ test "in a calendar or a requirement, each mark is a name of its own" {
   arts = `{ "name": "Arts", "credits": 3 }`
   lines = marks().map(mark => arts.replace("Arts", "{mark}")).join(", ")
   expect complaint(arts, "{arts}, {lines}") == "accepted"
+}
+
+test "a grade keeps its rank, whichever dash each file has" {
+  for listed in dashes() {
+    policy = Policy.read(policy_with(`-"`, "{listed}\""))
+    for minus in dashes() {
+      grades: List<Text> = ["A", "A{minus}", "B+", "B", "b \u{200b}{minus}", "C+", "C"]
+      for rank, grade in grades { expect policy.grade_rank(grade) == rank }
+      expect policy.grade_rank("C{minus}") is none
+    }
+  }
+}
+
+test "in a grade, no sign is ignored, and only a dash is a minus" {
+  policy = Policy.read(policy_text())
+  all_dashes = dashes()
+  for sign in characters_in(each("Punctuation", "Symbol")) {
+    expect (policy.grade_rank("A{sign}") is not none) == all_dashes.has(sign)
+    expect policy.grade_rank("{sign}A") is none and policy.grade_rank("A-{sign}") is none
+  }
+}
+
+test "no character that can't be seen makes a grade differ" {
+  policy = Policy.read(policy_text())
+  for unseen in characters_in(each(unseen_kinds)) { expect policy.grade_rank("A{unseen}-") == 1 }
+}
+
+test "a grade can't get two ranks by having two dashes" {
+  for minus in dashes() {
+    expect complaint(`"P"`, "\"B{minus}\"") == "the grade \"B{minus}\" is listed twice"
+  }
 }
