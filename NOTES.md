@@ -12,9 +12,11 @@ None.
 6. A gap is waived only within the policy's limit, and every waiver is shown.
 7. A student isn't left short by a poor match. If moving credit would satisfy a requirement, and cost none that's listed before it, the credit is moved.
 8. Attempts whose names differ only by ignored marks are one course. Names that README.md's rules tell apart are never merged, unless `same_as` joins them.
+9. A grade never loses its plus or minus.
 
 ## Other rules
 - Colleges, courses, calendars, grades and requirements are compared without regard to case, spaces or characters that can't be seen, such as a soft hyphen. A name that has nothing else is blank. A policy that lists one twice is refused, unless it's a course within one equivalent. So is a policy with an unknown field.
+- A policy that accepts `B-` with two kinds of dash lists that grade twice, and is refused.
 - The digits that a mark keeps apart are 0 to 9 in any script. A Roman numeral or a superscript isn't one.
 - A policy is refused if a requirement's `max_waiver` is as large as the requirement.
 - A calendar that has no ratio stops the run, even on a course that would be refused.

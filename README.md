@@ -55,6 +55,7 @@ A *dash* is any of Unicode's dash punctuation, which includes the plain hyphen, 
 
 - In a college's name or a course's code, marks are ignored. `St. Mary's` is `St Marys`, and `MATH-151` is `MATH 151`. One with nothing to see but marks is blank, and stops the run.
 - The exception is marks between two digits. They keep the digits apart, and any run of them is the same as any other. `6.01`, `6-01` and `6 - 01` are one course, `60.1` is another, and `601` is a third. A space alone isn't a mark, so `6 01` is `601`.
+- In a grade, every dash is the same as a hyphen, and no mark is ignored. `B−` is `B-`, and never `B`.
 - In a calendar or a requirement, marks count like any other character.
 
 **Any other difference in spelling makes another course,** unless `same_as` joins them. So `MATH& 141` isn't `MATH 141`, and `Saint Mary's` isn't `St. Mary's`. A repeat under such a spelling counts again if unlisted courses are electives.
@@ -72,7 +73,7 @@ Python's `fractions` module routes the credit, and moves earlier matches when th
 Credit that's left over is elective. With splitting allowed, 600 courses take a few seconds. Keeping courses whole takes a search, which has no time limit and never settles for less than the best. A transcript of up to 60 courses usually takes a few seconds at most, though a rare one takes a minute or more. A hundred courses that each fit six requirements can take too long to wait for.
 
 ## What's proved
-These hold for every report that's printed, whatever the Python answers. None of them says that a report is printed, so that's tested. They all take it as given that the files were read correctly, and which names are the same.
+These hold for every report that's printed, whatever the Python answers. None of them says that a report is printed, so that's tested. They all take it as given that the files were read correctly, and which names and grades are the same.
 
 **The policy.** The ratios, grades, requirements, waiver limits and equivalents that are used are those that the policy lists, with a line's own `max_waiver` or `may_split` ahead of the general one.
 
@@ -102,6 +103,6 @@ These hold for every report that's printed, whatever the Python answers. None of
   - At that size, where courses fit any three, it's only tested that every requirement is met when that's possible.
   - Ones of 20 to 30 whole courses, which each fit many of six to nine requirements, are compared with a model too, and each has to finish within a minute.
 - Decoding the two files, and refusing a policy that contradicts itself.
-- Which names are the same. Drawn spellings of a course have to count as one course, and different names have to stay apart. The characters come from Unicode's own lists.
+- Which names and grades are the same. Drawn spellings of a course have to count as one course, and different names have to stay apart. Grades are tried with all of Unicode's dashes, other punctuation and symbols.
 - The report's text. Every cell of drawn reports is read back, and compared with one that's worked out separately.
 - Which requirements get a note on rounding, and the note's figures and wording. They're compared with a model, on transcripts that have split courses.

@@ -90,6 +90,16 @@ fn catalog_key(name: Str) -> Text {
   unicode.name_key(kept)
 }
 
+// Every dash becomes a hyphen, and no mark is ignored, so "B−" is "B-" and never "B".
+fn grade_key(grade: Str) -> Text {
+  var hyphenated = ""
+  for letter in grade.chars {
+    hyphenated.push_char(if is_dash(letter) { '-' } else { letter })
+  }
+
+  key(hyphenated)
+}
+
 fn is_mark(letter: Char) -> Bool { is_dash(letter) or letter is '.' | ',' | '\'' | '‘' | '’' }
 
 // Unicode counts the minus sign as a symbol, and not as punctuation.
@@ -141,7 +151,8 @@ fn Policy.of(file: PolicyFile) -> Policy {
   claim if succeeds {
     every grade: Text {
       if result.grade_rank(grade) is some(rank) {
-        rank < file.accepted_grades.size and key(file.accepted_grades[rank]) == key(grade)
+        rank < file.accepted_grades.size
+          and grade_key(file.accepted_grades[rank]) == grade_key(grade)
       }
     }
   }
@@ -153,35 +164,35 @@ fn Policy.of(file: PolicyFile) -> Policy {
   claim if succeeds { has_listed_equivalents(file, result) }
 
   ratios = read_ratios(file)
-  positions = positions_by_key("requirement", file.requirements.map(line => line.name))
+  positions = positions_by_key("requirement", file.requirements.map(line => line.name), key)
 
   Policy {
     requirements: file.requirements.map(line => read_requirement(file, line)),
     repeats: file.repeats,
     ratios,
-    grade_ranks: positions_by_key("grade", file.accepted_grades),
+    grade_ranks: positions_by_key("grade", file.accepted_grades, grade_key),
     equivalents: read_equivalents(file, positions),
     unlisted_courses: file.unlisted_courses,
   }
 }
 
 // Finds where each name is in the list. Fails if two of them can't be told apart.
-fn positions_by_key(kind: Str, names: [Text]) -> Map<Text, Size> {
+fn positions_by_key(kind: Str, names: [Text], key_of: fn(Str) -> Text) -> Map<Text, Size> {
   claim if succeeds {
-    every position, name in names { result.get(key(name)) == position }
+    every position, name in names { result.get(key_of(name)) == position }
   }
 
   claim if succeeds {
-    every found, position in result { position < names.size and key(names[position]) == found }
+    every found, position in result { position < names.size and key_of(names[position]) == found }
   }
 
   var positions = Map<Text, Size>()
   for position, name in names {
-    if positions.has(key(name)) {
+    if positions.has(key_of(name)) {
       fail Inconsistent { message: "the {kind} \"{name}\" is listed twice" }
     }
 
-    positions[key(name)] = position
+    positions[key_of(name)] = position
   }
 
   positions
@@ -198,7 +209,7 @@ fn read_ratios(file: PolicyFile) -> Map<Text, Fraction> {
     }
   }
 
-  _ = positions_by_key("calendar", file.calendars.keys())
+  _ = positions_by_key("calendar", file.calendars.keys(), key)
   Map.of(file.calendars.entry_list(), entry => (key(entry.key), entry.value))
 }
 
@@ -291,7 +302,7 @@ fn find_requirements(line: EquivalentLine, positions: Map<Text, Size>) -> List<S
 pub fn Policy.ratio(self, calendar: Str) -> Fraction? { @ratios.get(key(calendar)) }
 
 // The grade's place among the accepted ones, where 0 is the best. It's none if it isn't accepted.
-pub fn Policy.grade_rank(self, grade: Str) -> Size? { @grade_ranks.get(key(grade)) }
+pub fn Policy.grade_rank(self, grade: Str) -> Size? { @grade_ranks.get(grade_key(grade)) }
 
 // Returns none if the course doesn't transfer.
 pub fn Policy.equivalent(self, course: CourseKey) -> Equivalent? {
