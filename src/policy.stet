@@ -268,7 +268,12 @@ fn add_names(
   }
 
   names = [CourseName { college: line.college, course: line.course }] + line.same_as
-  for name in names {
+  for at, name in names {
+    // This saves the prover a long search.
+    invariant every done in names[..at] {
+      not equivalents.has(CourseKey.of(done.college, done.course))
+    }
+
     if equivalents.has(CourseKey.of(name.college, name.course)) {
       fail Inconsistent { message: "the course {name.college} {name.course} is listed twice" }
     }
