@@ -10,26 +10,32 @@ None.
 4. A repeated course counts only as often as the policy permits.
 5. A requirement is judged on exact credit, never on a rounded figure.
 6. A gap is waived only within the policy's limit, and every waiver is shown.
-7. A student isn't left short by a poor match. If moving credit would satisfy a requirement, and cost none that's listed before it, the credit is moved.
+7. A student isn't left short by a poor match. If moving credit within the limits would satisfy a requirement, and cost none that's listed before it, the credit is moved.
 8. Attempts whose names differ only by ignored marks are one course. Names that README.md's rules tell apart are never merged, unless `same_as` joins them.
 9. A grade never loses its plus or minus.
+10. No limit on transfer credit is ever passed, by however small a fraction.
+11. Credit is refused for a limit only if that limit covers it and has no room left.
+12. A limit never leaves a requirement short when keeping other accepted credit instead would satisfy it, and cost none that's listed before it.
 
 ## Other rules
-- Colleges, courses, calendars, grades and requirements are compared without regard to case, spaces or characters that can't be seen, such as a soft hyphen. A name that has nothing else is blank. A policy that lists one twice is refused, unless it's a course within one equivalent. So is a policy with an unknown field.
+- Colleges, courses, calendars, grades, requirements and limits are compared without regard to case, spaces or characters that can't be seen, such as a soft hyphen. A name that has nothing else is blank. A policy that lists one twice is refused, unless it's a course within one equivalent, or a college or a grade within one limit. So is a policy with an unknown field.
 - A policy that accepts `B-` with two kinds of dash lists that grade twice, and is refused.
 - The digits that a mark keeps apart are 0 to 9 in any script. A Roman numeral or a superscript isn't one.
 - A policy is refused if a requirement's `max_waiver` is as large as the requirement.
 - A calendar that has no ratio stops the run, even on a course that would be refused.
-- An attempt with no credits, or with a blank or unlisted grade, is refused. A course is accepted or refused as a whole.
+- An attempt with no credits, or with a blank or unlisted grade, is refused. Only a limit refuses part of a course.
 - Of two attempts with equal grades, the later counts. Within one term, the lower row is the later.
 - A retake without an accepted grade never cancels an earlier pass, even under `"latest"`.
-- Credit plays no part in choosing which repeat counts. An A for 2 credits beats a B for 3, even if that leaves a requirement short.
+- Credit plays no part in choosing which repeat counts. An A for 2 credits beats a B for 3, even if that leaves a requirement short. Nor do limits: the attempt that counts may be one that a limit refuses, and no other takes its place.
 - An unlisted elective counts once.
 - When there isn't credit for all, the requirement that's listed first wins, even at the cost of two later ones.
 - A waiver frees credit only if that satisfies another requirement, and never just to bring one closer.
 - Each requirement has its own limit on waivers, with no limit in all.
 - The search never gives up, and never settles for less than the best.
-- A requirement never gets more than it needs. The rest of a course that can't be split is elective.
+- A requirement never gets more than it needs. The rest of a course that can't be split is elective, if its limits have room.
+- Where several matchings are equally good, terms don't choose among them. So which course a limit refuses can depend on the one that's found, but how much is kept in all can't.
+- A limit may name a college that's in no equivalent and on no row. It then covers nothing from that college.
+- If several pairs of exceeded limits cross, the message names the first pair in the policy's order.
 - Extra columns in a transcript are ignored.
 - A decimal is rounded half up to two places, and is only shown beside the exact amount. The notes on rounding try two places, then one, then whole credits, and show the first that misleads. They look at the gap before any waiver.
-- In those notes, each course is rounded by what it didn't give to other requirements, so a split course is rounded in pieces, and elective credit that could have served counts too. A requirement with no credit gets no note.
+- In those notes, each course is rounded by what it didn't give to other requirements, so a split course is rounded in pieces, and elective credit that could have served counts too. What a limit refused is left out. A requirement with no credit gets no note.
