@@ -1,4 +1,5 @@
-// The receiving college's rules: conversion ratios, degree requirements and approved equivalents.
+// The receiving college's rules: conversion ratios, degree requirements, approved equivalents and
+// limits on transfer credit.
 import json { Json }
 import unicode
 import ./fraction { Fraction }
@@ -28,6 +29,7 @@ data PolicyFile is Json {
   max_waiver: Fraction?,
   requirements: List<RequirementLine>,
   equivalents: List<EquivalentLine>,
+  limits: List<LimitLine> = [],
 }
 
 data RequirementLine { name: Name, credits: Positive, max_waiver: Fraction? }
@@ -42,6 +44,8 @@ data EquivalentLine {
   same_as: List<CourseName> = [],
 }
 
+data LimitLine { name: Name, credits: Fraction, colleges: List<CatalogName>?, grades: List<Name>? }
+
 // A gap of up to `max_waiver` is waived.
 pub data Requirement { name: Text, credits: Fraction, max_waiver: Fraction }
   where max_waiver.is_less_than(credits)
@@ -52,6 +56,21 @@ pub data Equivalent {
   toward: List<Size>,  // positions in the policy's requirements
   may_split: Bool,     // whether it can serve more than one of them
   times: Times,        // how many attempts can count
+}
+
+// The most credit that may be kept from some colleges and grades, which it holds by their keys.
+pub type Limit {
+  pub readonly name: Text,
+  pub readonly credits: Fraction,
+  colleges: List<Text>?,
+  grades: List<Text>?,
+}
+
+// Whether a row of the transcript matches every list that the limit gives.
+pub fn Limit.matches(self, college: Str, grade: Str) -> Bool {
+  if @colleges is some(listed) and not listed.has(catalog_key(college)) { return false }
+  if @grades is some(listed) and not listed.has(grade_key(grade)) { return false }
+  true
 }
 
 // Identifies a course, however its college and code are capitalized, spaced or marked.
@@ -117,6 +136,7 @@ fn is_visible(letter: Char) -> Bool {
 pub type Policy {
   pub readonly requirements: List<Requirement>,
   pub readonly repeats: Repeats,
+  pub readonly limits: List<Limit>,
   ratios: Map<Text, Fraction>,
   grade_ranks: Map<Text, Size>,
   equivalents: Map<CourseKey, Equivalent>,
@@ -162,6 +182,7 @@ fn Policy.of(file: PolicyFile) -> Policy {
   }
 
   claim if succeeds { has_listed_equivalents(file, result) }
+  claim if succeeds { has_listed_limits(file, result.limits) }
 
   ratios = read_ratios(file)
   positions = positions_by_key("requirement", file.requirements.map(line => line.name), key)
@@ -173,6 +194,7 @@ fn Policy.of(file: PolicyFile) -> Policy {
     grade_ranks: positions_by_key("grade", file.accepted_grades, grade_key),
     equivalents: read_equivalents(file, positions),
     unlisted_courses: file.unlisted_courses,
+    limits: read_limits(file),
   }
 }
 
@@ -303,6 +325,40 @@ fn find_requirements(line: EquivalentLine, positions: Map<Text, Size>) -> List<S
   })
 }
 
+fn read_limits(file: PolicyFile) -> List<Limit> {
+  claim if succeeds { has_listed_limits(file, result) }
+
+  _ = positions_by_key("limit", file.limits.map(line => line.name), key)
+  file.limits.map(line => read_limit(file, line))
+}
+
+fn read_limit(file: PolicyFile, line: LimitLine) -> Limit {
+  claim if succeeds { follows_limit_line(line, result) }
+
+  if line.colleges is some([]) {
+    fail Inconsistent { message: "the limit \"{line.name}\" has an empty list of colleges" }
+  }
+
+  if line.grades is some([]) {
+    fail Inconsistent { message: "the limit \"{line.name}\" has an empty list of grades" }
+  }
+
+  for grade in line.grades else [] {
+    if not file.accepted_grades.any(accepted => grade_key(accepted) == grade_key(grade)) {
+      fail Inconsistent {
+        message: "the limit \"{line.name}\" lists \"{grade}\", which isn't an accepted grade",
+      }
+    }
+  }
+
+  Limit {
+    name: line.name,
+    credits: line.credits,
+    colleges: line.colleges.map(names => names.map(name => catalog_key(name))),
+    grades: line.grades.map(names => names.map(name => grade_key(name))),
+  }
+}
+
 // What one credit on this calendar is worth at the receiving college.
 pub fn Policy.ratio(self, calendar: Str) -> Fraction? { @ratios.get(key(calendar)) }
 
@@ -400,4 +456,26 @@ spec fn holds_lines(
     and every course, _ in equivalents {
       any line in lines { is_named_by(line, course) }
     }
+}
+
+// A row has to be on each list that the line gives. With neither list, every row matches.
+spec fn follows_limit_line(line: LimitLine, limit: Limit) -> Bool {
+  limit.name == line.name and limit.credits == line.credits and every college: Text {
+    every grade: Text {
+      has_college = if line.colleges is some(names) {
+        any name in names { catalog_key(name) == catalog_key(college) }
+      }
+
+      has_grade = if line.grades is some(names) {
+        any name in names { grade_key(name) == grade_key(grade) }
+      }
+
+      limit.matches(college, grade) == (has_college and has_grade)
+    }
+  }
+}
+
+spec fn has_listed_limits(file: PolicyFile, limits: [Limit]) -> Bool {
+  limits.size == file.limits.size
+    and every at, limit in limits { follows_limit_line(file.limits[at], limit) }
 }

@@ -1,9 +1,11 @@
 import random
-import ./samples { policy_text, policy_with }
+import ./samples { policy_limited_by, policy_text, policy_with }
 import ./spellings { characters_in, dashes, marks, respelled, unseen_kinds }
 
-fn complaint(before: Str, after: Str) -> Text {
-  _ = Policy.read(policy_with(before, after)) catch e {
+fn complaint(before: Str, after: Str) -> Text { complaint_about(policy_with(before, after)) }
+
+fn complaint_about(policy: Str) -> Text {
+  _ = Policy.read(policy) catch e {
     return match e {
       json.Error(error) => error.public_message()
       Inconsistent(problem) => problem.message
@@ -186,4 +188,48 @@ test "a grade can't get two ranks by having two dashes" {
   for minus in dashes() {
     expect complaint(`"P"`, "\"B{minus}\"") == "the grade \"B{minus}\" is listed twice"
   }
+}
+
+// Which of four rows a limit matches, if it gives these lists.
+fn matched_by(lists: Str) -> List<Bool> {
+  limit = Policy.read(policy_limited_by("\{\"name\": \"L\", \"credits\": 0{lists}}")).limits[0]
+  [("St. Mary’s", "B−"), ("St. Mary’s", "B"), ("State", "b-"), ("State", "B")].map(
+    ((college, grade)) => limit.matches(college, grade)
+  )
+}
+
+test matched_by {
+  ""                                      => [true, true, true, true]
+  `, "colleges": ["Cascade", "st marys"]` => [true, true, false, false]
+  `, "colleges": ["State", "STATE"]`      => [false, false, true, true]
+  `, "colleges": ["Saint Mary's"]`        => [false, false, false, false]
+  `, "grades": ["P", "B–", "B-"]`         => [true, false, true, false]
+  `, "colleges": ["St Marys"], "grades": ["B-"]` => [true, false, false, false]
+}
+
+fn limit_complaint(limits: Str) -> Text { complaint_about(policy_limited_by(limits)) }
+
+test "a limit that makes no sense is refused, by its name" {
+  expect limit_complaint(`{"name": "Two-year", "credits": 1}, {"name": "two- YEAR", "credits": 2}`)
+    == `the limit "two- YEAR" is listed twice`
+  expect limit_complaint(`{"name": "L", "credits": 1, "colleges": []}`)
+    == `the limit "L" has an empty list of colleges`
+  expect limit_complaint(`{"name": "L", "credits": 1, "grades": []}`)
+    == `the limit "L" has an empty list of grades`
+  expect limit_complaint(`{"name": "L", "credits": 1, "grades": ["P", "C-"]}`)
+    == `the limit "L" lists "C-", which isn't an accepted grade`
+}
+
+test "a limit needs a name and an amount, and has no unknown field or blank college" {
+  expect limit_complaint(`{"credits": 1}`).contains("limits[0].name")
+  expect limit_complaint(`{"name": "L"}`).contains("limits[0].credits")
+  expect limit_complaint(`{"name": "L", "credits": -1}`).starts_with(`"limits[0].credits": must`)
+  expect limit_complaint(`{"name": "L", "credits": 1, "college": ["X"]}`).contains("college")
+  expect limit_complaint(`{"name": "L", "credits": 1, "colleges": ["-"]}`)
+    == `"limits[0].colleges[0]": can't be blank`
+}
+
+test "marks count in a limit's name, which may also be a requirement's" {
+  expect limit_complaint(`{"name": "Arts", "credits": 1}, {"name": "Art's", "credits": "2 2/3"}`)
+    == "accepted"
 }

@@ -15,6 +15,11 @@ pub fn policy_with(before: Str, after: Str) -> Text {
   policy_text().replace(before, after)
 }
 
+// The example policy, with these items in its list of limits.
+pub fn policy_limited_by(limits: Str) -> Text {
+  policy_with(`"calendars"`, "\"limits\": [{limits}], \"calendars\"")
+}
+
 // A transcript that has these rows.
 pub fn transcript_of(rows: [Str]) -> Text {
   "college,course,term,calendar,credits,grade\n{rows.join("\n")}"
