@@ -36,7 +36,7 @@ pub fn evaluate(policy: Policy, attempts: [Attempt]) -> Ledger {
   claim if succeeds { leaves_no_credit_idle(result) }
 
   courses = admission.admit(policy, attempts)
-  var books = Ledger.open(courses, policy.requirements)
+  var books = Ledger.open(courses, policy.requirements, policy.limits)
   for found in Router.route(courses.map(offer), policy.requirements.map(need)) {
     parts = books.scale.parts(found.credits)
       else fail BadRouting { reason: "credit was cut finer than any amount in the input" }
@@ -45,6 +45,7 @@ pub fn evaluate(policy: Policy, attempts: [Attempt]) -> Ledger {
     }
   }
 
+  keep_electives(edit books)
   if has_idle_credit(books) {
     fail BadRouting { reason: "credit was left elective that a requirement needs" }
   }
@@ -65,6 +66,13 @@ fn offer(course: Course) -> Offer {
 
 fn need(requirement: Requirement) -> Need {
   Need { credits: requirement.credits, max_waiver: requirement.max_waiver }
+}
+
+// Gives what room is left to the earliest term first, and within a term to the higher row.
+fn keep_electives(edit books: Ledger) {
+  var order = List.filled_by(books.accounts.size, at => at)
+  order.sort_by(at => books.accounts[at].course.attempt.term)
+  for course in order { books.keep_as_elective(course) }
 }
 
 // Whether some elective credit could go straight to a requirement that has a gap.

@@ -1,6 +1,6 @@
 import ./fraction { Fraction }
 import ./router { Match }
-import ./samples { policy_text, transcript_of }
+import ./samples { policy_limited_by, policy_text, transcript_of }
 
 fn evaluated(policy: Str, rows: [Str]) -> Ledger {
   evaluate(Policy.read(policy), transcript.read(transcript_of(rows)))
@@ -63,6 +63,25 @@ test "a waiver isn't created just to bring another requirement closer" {
 }
 
 test "an empty transcript has no matches" { expect matches(policy_text(), []).is_empty() }
+
+// Each row's elective credit, if this much may be kept in all. The first row meets Arts.
+fn electives_within(credits: Str) -> List<Text> {
+  books = evaluated(policy_limited_by("\{\"name\": \"All\", \"credits\": \"{credits}\"}"), [
+    "Cascade,MUSC 140,2025-09,semester,4,A",
+    "Lakeside,PED 100,2025-01,semester,2,P",
+    "Lakeside,PED 100,2025-01,semester,2,A",
+  ])
+  books.accounts.map(account => "{books.scale.credits(account.elective)}")
+}
+
+// Requirements come first, and then the earliest term, and then the higher row.
+test electives_within {
+  "3"     => ["0", "0", "0"]
+  "3 1/7" => ["0", "1/7", "0"]
+  "6"     => ["0", "2", "1"]
+  "7.999" => ["999/1000", "2", "2"]
+  "9"     => ["1", "2", "2"]
+}
 
 fn giving(credits: Str, need: Size) -> Match {
   Match { offer: 0, need, credits: Fraction.read(credits) else panic("that's a number") }

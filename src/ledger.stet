@@ -1,13 +1,15 @@
-// Where each course's credit has gone. Credit only moves by `post`, so the claims below hold
-// whatever the router proposes. Every Nat here counts parts of the ledger's scale.
+// Where each course's credit has gone. Credit only moves by `post` and `keep_as_elective`, so the
+// claims below hold whatever the router proposes. Every Nat here counts parts of the ledger's
+// scale.
 import big { Nat }
 import ./admission { Course }
 import ./fraction { Fraction }
-import ./policy { Requirement }
+import ./policy { Limit, Requirement }
 import ./scale { Scale }
 
 pub data Account { course: Course, converted: Nat, applied: Nat, elective: Nat, refused: Nat }
 pub data Standing { requirement: Requirement, required: Nat, waivable: Nat, applied: Nat, gap: Nat }
+pub data Allowance { limit: Limit, allows: Nat, offered: Nat, kept: Nat, room: Nat }
 
 // Credit that one course gives to one requirement, each named by its position in the ledger.
 pub data Share { course: Size, requirement: Size, parts: Nat }
@@ -16,6 +18,7 @@ pub type Ledger {
   pub readonly scale: Scale,
   pub readonly accounts: List<Account>,
   pub readonly standings: List<Standing>,
+  pub readonly allowances: List<Allowance>,
   pub readonly shares: List<Share>,
 }
   // **Exact amounts.** Nothing was rounded on its way into the ledger.
@@ -24,14 +27,20 @@ pub type Ledger {
     @scale.is_exactly(standing.required, standing.requirement.credits)
       and @scale.is_exactly(standing.waivable, standing.requirement.max_waiver)
   }
+  claim every each in @allowances { @scale.is_exactly(each.allows, each.limit.credits) }
   // **All accounted for.** A course's credit is applied, elective or refused.
   claim every account in @accounts {
     account.applied.value() + account.elective.value() + account.refused.value()
       == account.converted.value()
   }
   claim every account in @accounts {
-    account.refused.value()
-      == if account.course.decision is :refused(_) { account.converted.value() } else { 0 }
+    if account.course.decision is :refused(_) { account.refused == account.converted }
+  }
+  // **Within the limits.** The courses that a limit covers keep no more than it allows.
+  claim every each in @allowances {
+    each.offered.value() == offered_under(@accounts, each.limit)
+      and each.kept.value() == kept_under(@accounts, each.limit)
+      and each.kept.value() + each.room.value() == each.allows.value()
   }
   // **Spent once.** The shares add up to what each course gave, and to what each requirement got.
   claim every at, account in @accounts { account.applied.value() == given_by(@shares, at) }
@@ -63,21 +72,35 @@ pub spec fn given_to(shares: [Share], requirement: Int) -> Int {
   shares.sum(share => if share.requirement == requirement { share.parts.value() } else { 0 })
 }
 
-// Opens a ledger in which all accepted credit is elective.
-pub fn Ledger.open(courses: [Course], requirements: [Requirement]) -> Ledger {
+pub spec fn offered_under(accounts: [Account], limit: Limit) -> Int {
+  accounts.sum(each => if each.course.is_covered_by(limit) { each.converted.value() } else { 0 })
+}
+
+pub spec fn kept_under(accounts: [Account], limit: Limit) -> Int {
+  accounts.sum(each => {
+    if each.course.is_covered_by(limit) { each.applied.value() + each.elective.value() } else { 0 }
+  })
+}
+
+// Opens a ledger in which no credit has been kept yet, so that all of it stands as refused.
+pub fn Ledger.open(courses: [Course], requirements: [Requirement], limits: [Limit]) -> Ledger {
   claim result.accounts.map(account => account.course) == courses
   claim result.standings.map(standing => standing.requirement) == requirements
+  claim result.allowances.map(allowance => allowance.limit) == limits
 
   scale = Scale.fitting(
     courses.map(course => course.credits)
       + requirements.map(requirement => requirement.credits)
       + requirements.map(requirement => requirement.max_waiver)
+      + limits.map(limit => limit.credits)
   )
 
+  accounts = courses.map(course => open_account(scale, course))
   Ledger {
     scale,
-    accounts: courses.map(course => open_account(scale, course)),
+    accounts,
     standings: requirements.map(requirement => open_standing(scale, requirement)),
+    allowances: limits.map(limit => open_allowance(scale, accounts, limit)),
     shares: [],
   }
 }
@@ -88,12 +111,7 @@ fn parts_of(scale: Scale, amount: Fraction) -> Nat {
 
 fn open_account(scale: Scale, course: Course) -> Account {
   converted = parts_of(scale, course.credits)
-  (elective, refused) = match course.decision {
-    :accepted(_) => (converted, Nat.zero())
-    :refused(_) => (Nat.zero(), converted)
-  }
-
-  Account { course, converted, applied: Nat.zero(), elective, refused }
+  Account { course, converted, applied: Nat.zero(), elective: Nat.zero(), refused: converted }
 }
 
 fn open_standing(scale: Scale, requirement: Requirement) -> Standing {
@@ -102,10 +120,21 @@ fn open_standing(scale: Scale, requirement: Requirement) -> Standing {
   Standing { requirement, required, waivable, applied: Nat.zero(), gap: required }
 }
 
+fn open_allowance(scale: Scale, accounts: [Account], limit: Limit) -> Allowance {
+  var offered = Nat.zero()
+  for account in accounts {
+    if account.course.is_covered_by(limit) { offered = offered.add(account.converted) }
+  }
+
+  allows = parts_of(scale, limit.credits)
+  Allowance { limit, allows, offered, kept: Nat.zero(), room: allows }
+}
+
 pub table BadShare | reason: Str {
   not_allowed      | "credit was sent where the policy doesn't allow it"
   overspent        | "more credit was spent than a course has"
   overfilled       | "more credit was applied than a requirement needs"
+  over_limit       | "more credit was applied than a limit allows"
 }
 
 // Whether the policy lets this course give credit to this requirement, given where its other
@@ -119,24 +148,68 @@ pub fn Ledger.may_serve(self, course: Size, requirement: Size) -> Bool {
     or @shares.all(share => share.course != course or share.requirement == requirement)
 }
 
-// Applies some of a course's elective credit to a requirement.
+// The most of these parts of a course's credit that its limits have room for.
+fn within_room(allowances: [Allowance], course: Course, parts: Nat) -> Nat {
+  var most = parts
+  for allowance in allowances {
+    if course.is_covered_by(allowance.limit) and allowance.room.compare(most) < 0 {
+      most = allowance.room
+    }
+  }
+
+  most
+}
+
+fn use_room(edit allowances: List<Allowance>, course: Course, parts: Nat) {
+  for edit allowance in allowances {
+    if course.is_covered_by(allowance.limit) {
+      allowance.room = allowance.room.checked_sub(parts) else panic("there's room for these parts")
+      allowance.kept = allowance.kept.add(parts)
+    }
+  }
+}
+
+// Applies some of an accepted course's credit, which hasn't been kept yet, to a requirement.
 pub fn Ledger.post(edit self, share: Share) {
   claim succeeds
     == old (@may_serve(share.course, share.requirement)
-      and share.parts.value() <= @accounts[share.course].elective.value()
-      and share.parts.value() <= @standings[share.requirement].gap.value())
+      and share.parts.value() <= @accounts[share.course].refused.value()
+      and share.parts.value() <= @standings[share.requirement].gap.value()
+      and every each in @allowances {
+        if @accounts[share.course].course.is_covered_by(each.limit) {
+          share.parts.value() <= each.room.value()
+        }
+      })
+
   claim if succeeds { @shares == old @shares + [share] } else { identical(self, old self) }
 
   if not @may_serve(share.course, share.requirement) { fail BadShare.not_allowed }
 
   edit account = @accounts[share.course]
   edit standing = @standings[share.requirement]
-  elective = account.elective.checked_sub(share.parts) else fail BadShare.overspent
+  refused = account.refused.checked_sub(share.parts) else fail BadShare.overspent
   gap = standing.gap.checked_sub(share.parts) else fail BadShare.overfilled
+  if within_room(@allowances, account.course, share.parts) != share.parts {
+    fail BadShare.over_limit
+  }
 
-  account.elective = elective
+  use_room(edit @allowances, account.course, share.parts)
+  account.refused = refused
   account.applied = account.applied.add(share.parts)
   standing.gap = gap
   standing.applied = standing.applied.add(share.parts)
   @shares.push(share)
+}
+
+// Keeps as much of the rest of an accepted course's credit as its limits have room for.
+pub fn Ledger.keep_as_elective(edit self, course: Size) {
+  require course < @accounts.size
+
+  edit account = @accounts[course]
+  if account.course.decision is :refused(_) { return }
+
+  parts = within_room(@allowances, account.course, account.refused)
+  use_room(edit @allowances, account.course, parts)
+  account.refused = account.refused.checked_sub(parts) else panic("these are some of its parts")
+  account.elective = account.elective.add(parts)
 }

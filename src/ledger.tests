@@ -1,4 +1,4 @@
-import ./samples { opened, policy_text }
+import ./samples { opened, policy_limited_by, policy_text }
 
 const english = 0
 const philosophy = 1
@@ -26,12 +26,13 @@ fn Ledger.balances(self) -> List<Text> {
   @accounts.map(account => "{account.applied} {account.elective} {account.refused}")
 }
 
-test "posting moves credit from elective to applied" {
+test "posting applies credit, and the rest of an accepted course can be kept as elective" {
   var ledger = three_courses()
-  expect ledger.balances() == ["0 12 0", "0 10 0", "0 0 10"]
+  expect ledger.balances() == ["0 0 12", "0 0 10", "0 0 10"]
 
   ledger.post(thirds(english, writing, 9))
   ledger.post(thirds(english, humanities, 2))
+  for course in 0..3 { ledger.keep_as_elective(course) }
   expect ledger.balances() == ["11 1 0", "0 10 0", "0 0 10"]
   expect ledger.standings.map(standing => "{standing.gap}") == ["7", "0", "30", "27", "9"]
 }
@@ -54,4 +55,23 @@ test "a course that may not be split can't serve a second requirement" {
   ledger.post(thirds(english, writing, 8))
   expect ledger.post(thirds(english, humanities, 1)) fails :not_allowed
   expect ledger.post(thirds(english, writing, 1)) succeeds
+}
+
+fn Ledger.rooms(self) -> List<Text> { @allowances.map(each => "{each.room}") }
+
+test "credit is only kept within the tightest limit that covers it" {
+  var ledger = three_courses(policy_limited_by("""
+    \{"name": "All", "credits": 6}, \{"name": "Cascade", "credits": 5, "colleges": ["Cascade"]},
+    \{"name": "Pass/fail", "credits": 0, "grades": ["P"]}
+    """))
+  expect ledger.allowances.map(each => "{each.offered}") == ["22", "22", "0"]
+
+  ledger.post(thirds(english, writing, 9))
+  expect ledger.post(thirds(philosophy, humanities, 7)) fails :over_limit
+  ledger.post(thirds(philosophy, humanities, 2))
+  expect ledger.rooms() == ["7", "4", "0"]
+
+  for course in [failed_math, english, philosophy] { ledger.keep_as_elective(course) }
+  expect ledger.balances() == ["9 3 0", "2 1 7", "0 0 10"]
+  expect ledger.rooms() == ["3", "0", "0"]
 }

@@ -25,8 +25,9 @@ pub fn transcript_of(rows: [Str]) -> Text {
   "college,course,term,calendar,credits,grade\n{rows.join("\n")}"
 }
 
-// A ledger for these rows of a transcript, with nothing applied yet.
+// A ledger for these rows of a transcript, with nothing kept yet.
 pub fn opened(policy: Str, rows: [Str]) -> Ledger {
   rules = Policy.read(policy)
-  Ledger.open(admission.admit(rules, transcript.read(transcript_of(rows))), rules.requirements)
+  courses = admission.admit(rules, transcript.read(transcript_of(rows)))
+  Ledger.open(courses, rules.requirements, rules.limits)
 }
