@@ -213,3 +213,35 @@ pub fn Ledger.keep_as_elective(edit self, course: Size) {
   account.refused = account.refused.checked_sub(parts) else panic("these are some of its parts")
   account.elective = account.elective.add(parts)
 }
+
+// The position of the limit to name for a course's refused credit. Of those that cover it and have
+// no room, that's the one that allows least, or of equals the first.
+pub fn Ledger.tightest_full_limit(self, course: Course) -> Size? {
+  claim (result is not none) == @allowances.any(each => each.stops(course))
+  claim if result is some(named) {
+    named < @allowances.size
+      and @allowances[named].stops(course)
+      and every at, other in @allowances {
+        least = @allowances[named].allows.value()
+        if other.stops(course) {
+          least < other.allows.value() or (least == other.allows.value() and named <= at)
+        }
+      }
+  }
+
+  var tightest: Size? = none
+  for at, allowance in @allowances {
+    if not allowance.stops(course) { continue }
+    if tightest is some(best) and @allowances[best].allows.compare(allowance.allows) <= 0 {
+      continue
+    }
+
+    tightest = at
+  }
+
+  tightest
+}
+
+pub fn Allowance.stops(self, course: Course) -> Bool {
+  @room.is_zero() and course.is_covered_by(@limit)
+}

@@ -1,7 +1,7 @@
 // These tests run the real main, and the real Python, on a simulated machine.
 import server/scenarios { CommandResult, run_command, start_command, write_file }
 import ./router { Router }
-import ./samples { policy_text, policy_with, transcript_of }
+import ./samples { policy_limited_by, policy_text, policy_with, transcript_of }
 
 const example_transcript: [u8] = embed "../examples/transcript.csv"
 const example_report: [u8] = embed "../examples/report.txt"
@@ -228,4 +228,193 @@ test "a grade's minus may be any dash, and is shown as it was written" with scen
       Converted  Applied  Elective  Refused
       9          3        2         4
     """)
+}
+
+// A policy that has these fields, after its calendars and grades.
+fn rules_with(fields: Str) -> Text {
+  """
+    \{
+      "calendars": \{"semester": 1, "quarter": "2/3"}, "accepted_grades": ["A", "B", "C", "P"],
+      {fields}
+    }
+    """
+}
+
+fn expect_report(rules: Str, rows: [Str], text: Str) {
+  with_files(rules, rows, () => {
+    expect run_command("policy transcript") == CommandResult { stdout: "{text}\n" }
+  })
+}
+
+test "an empty list of limits leaves the report as it is" with scenarios {
+  with_examples(() => {
+    write_file("policy", policy_limited_by(""))
+    expect run_command("policy transcript") == CommandResult { stdout: example_report.utf8_lossy() }
+  })
+}
+
+test "a limit's room goes to requirements, and then to the earliest electives" with scenarios {
+  rules = rules_with("""
+    "unlisted_courses": "elective",
+    "requirements": [\{"name": "Writing", "credits": 3}],
+    "equivalents": [\{"college": "Cascade", "course": "ENGL 111", "toward": ["Writing"]}],
+    "limits": [\{"name": "All transfer", "credits": 8}]
+    """)
+  rows: List<Str> = [
+    "Cascade,ENGL 111,2025-04,quarter,5,B",
+    "Cascade,GEOG 100,2025-01,quarter,5,A",
+    "Cascade,WELD 100,2025-01,quarter,3,A",
+    "Cascade,ART 100,2024-09,quarter,4,C",
+  ]
+  expect_report(rules, rows, """
+    Satisfied
+      Requirement  Needs  Applied  Waived
+      Writing      3      3
+
+    Remaining
+      none
+
+    Where rounding each course would mislead
+      none
+
+    Courses
+      Course            Term     Grade  Earned     Converted     Where it went
+      Cascade ENGL 111  2025-04  B      5 quarter  3 1/3 (3.33)  3 to Writing; 1/3 refused: over the limit for All transfer
+      Cascade GEOG 100  2025-01  A      5 quarter  3 1/3 (3.33)  2 1/3 elective; 1 refused: over the limit for All transfer
+      Cascade WELD 100  2025-01  A      3 quarter  2             2 refused: over the limit for All transfer
+      Cascade ART 100   2024-09  C      4 quarter  2 2/3 (2.67)  2 2/3 elective
+
+    Limits
+      Limit         Allows  Offered         Kept  Room left
+      All transfer  8       11 1/3 (11.33)  8     0
+
+    Totals
+      Converted       Applied  Elective  Refused
+      11 1/3 (11.33)  3        5         3 1/3 (3.33)
+    """)
+}
+
+test "a limit covers accepted attempts by their own rows, and the tightest is named"
+    with scenarios {
+  rules = rules_with("""
+    "unlisted_courses": "elective",
+    "requirements": [\{"name": "Calculus", "credits": 3}],
+    "equivalents": [
+      \{
+        "college": "St. Mary's", "course": "MATH 151", "toward": ["Calculus"],
+        "same_as": [\{"college": "State", "course": "MTH 1"}]
+      }
+    ],
+    "limits": [
+      \{"name": "All transfer", "credits": 9},
+      \{"name": "Two-year colleges", "credits": 4, "colleges": ["St Marys", "Cascade"]},
+      \{"name": "Unaccredited", "credits": 0, "colleges": ["Acme"]}
+    ]
+    """)
+  rows: List<Str> = [
+    "St. Mary’s,MATH 151,2023-09,semester,3,C",
+    "St. Mary’s,BIO 100,2023-09,semester,3,F",
+    "St. Mary’s,ART 100,2024-01,semester,3,B",
+    "Cascade,GEOG 100,2024-04,quarter,5,A",
+    "State,MTH 1,2024-09,semester,3,A",
+    "State,PSY 1,2025-01,semester,3,B",
+    "Acme,BUS 1,2023-01,semester,2,A",
+  ]
+  expect_report(rules, rows, """
+    Satisfied
+      Requirement  Needs  Applied  Waived
+      Calculus     3      3
+
+    Remaining
+      none
+
+    Where rounding each course would mislead
+      none
+
+    Courses
+      Course               Term     Grade  Earned      Converted     Where it went
+      St. Mary’s MATH 151  2023-09  C      3 semester  3             refused: repeat of a course that already counts
+      St. Mary’s BIO 100   2023-09  F      3 semester  3             refused: grade isn't accepted
+      St. Mary’s ART 100   2024-01  B      3 semester  3             3 elective
+      Cascade GEOG 100     2024-04  A      5 quarter   3 1/3 (3.33)  1 elective; 2 1/3 refused: over the limit for Two-year colleges
+      State MTH 1          2024-09  A      3 semester  3             3 to Calculus
+      State PSY 1          2025-01  B      3 semester  3             2 elective; 1 refused: over the limit for All transfer
+      Acme BUS 1           2023-01  A      2 semester  2             2 refused: over the limit for Unaccredited
+
+    Limits
+      Limit              Allows  Offered         Kept  Room left
+      All transfer       9       14 1/3 (14.33)  9     0
+      Two-year colleges  4       6 1/3 (6.33)    4     0
+      Unaccredited       0       2               0     0
+
+    Totals
+      Converted       Applied  Elective  Refused
+      20 1/3 (20.33)  3        6         11 1/3 (11.33)
+    """)
+}
+
+test "a limit that's just reached isn't exceeded, so it may cross another" with scenarios {
+  rules = rules_with("""
+    "unlisted_courses": "elective",
+    "requirements": [\{"name": "Lab science", "credits": 8}],
+    "equivalents": [
+      \{"college": "Cascade", "course": "CHEM 161", "toward": ["Lab science"]},
+      \{"college": "Cascade", "course": "CHEM 162", "toward": ["Lab science"]},
+      \{"college": "Cascade", "course": "CHEM 163", "toward": ["Lab science"]}
+    ],
+    "limits": [
+      \{"name": "Two-year colleges", "credits": 8, "colleges": ["Cascade"]},
+      \{"name": "Pass/fail", "credits": 4, "grades": ["P"]},
+      \{"name": "Military", "credits": 30, "colleges": ["Air Force"]}
+    ]
+    """)
+  rows: List<Str> = [
+    "Cascade,CHEM 161,2024-09,quarter,4,A",
+    "Cascade,CHEM 162,2025-01,quarter,4,B",
+    "Cascade,CHEM 163,2025-04,quarter,4,P",
+    "State,PED 100,2024-01,semester,2,P",
+  ]
+  expect_report(rules, rows, """
+    Satisfied
+      Requirement  Needs  Applied  Waived
+      Lab science  8      8
+
+    Remaining
+      none
+
+    Where rounding each course would mislead
+      none
+
+    Courses
+      Course            Term     Grade  Earned      Converted     Where it went
+      Cascade CHEM 161  2024-09  A      4 quarter   2 2/3 (2.67)  2 2/3 to Lab science
+      Cascade CHEM 162  2025-01  B      4 quarter   2 2/3 (2.67)  2 2/3 to Lab science
+      Cascade CHEM 163  2025-04  P      4 quarter   2 2/3 (2.67)  2 2/3 to Lab science
+      State PED 100     2024-01  P      2 semester  2             1 1/3 elective; 2/3 refused: over the limit for Pass/fail
+
+    Limits
+      Limit              Allows  Offered       Kept  Room left
+      Two-year colleges  8       8             8     0
+      Pass/fail          4       4 2/3 (4.67)  4     0
+      Military           30      0             0     30
+
+    Totals
+      Converted  Applied  Elective      Refused
+      10         8        1 1/3 (1.33)  2/3 (0.67)
+    """)
+}
+
+test "a limit can't list a grade that isn't accepted" with scenarios {
+  rules = rules_with("""
+    "requirements": [\{"name": "Writing", "credits": 3}],
+    "equivalents": [\{"college": "Cascade", "course": "ENGL 111", "toward": ["Writing"]}],
+    "limits": [\{"name": "Pass/fail", "credits": 4, "grades": ["P", "CR"]}]
+    """)
+  rows: List<Str> = ["Cascade,ENGL 111,2024-09,quarter,5,P"]
+  with_files(rules, rows, () => {
+    expect_refusal(
+      "policy transcript",
+      `policy: the limit "Pass/fail" lists "CR", which isn't an accepted grade`,
+    )
+  })
 }

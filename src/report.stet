@@ -2,7 +2,7 @@
 import big { Nat }
 import unicode
 import ./admission { Refusal }
-import ./ledger { Account, Ledger, Standing }
+import ./ledger { Account, Allowance, Ledger, Standing }
 import ./rounding
 import ./verdict { judge }
 
@@ -14,7 +14,7 @@ data Section { title: Text, headings: List<Text>, rows: List<List<Text>> }
 pub fn report(books: Ledger) -> Text { sections(books).map(print).join("\n") }
 
 fn sections(books: Ledger) -> List<Section> {
-  claim result.size == 5
+  claim result.size == if books.allowances.is_empty() { 5 } else { 6 }
 
   // **Each requirement once,** in the policy's order, and in the section that its exact gap calls
   // for.
@@ -40,9 +40,18 @@ fn sections(books: Ledger) -> List<Section> {
   claim result[3].headings[4..] == ["Converted", "Where it went"]
     and lists_courses(books, result[3].rows)
 
-  claim result[4].headings == ["Converted", "Applied", "Elective", "Refused"]
-    and result[4].rows.size == 1
-    and result[4].rows[0] == totals(books).map(sum => with_decimal(books, sum))
+  // **Each limit once,** in the policy's order, if it has any.
+  claim if not books.allowances.is_empty() {
+    result[4].title == "Limits"
+      and result[4].headings == ["Limit", "Allows", "Offered", "Kept", "Room left"]
+      and result[4].rows.size == books.allowances.size
+      and every at, row in result[4].rows { shows_limit(books, row, books.allowances[at]) }
+  }
+
+  claim result.last() is some(last)
+    and last.headings == ["Converted", "Applied", "Elective", "Refused"]
+    and last.rows.size == 1
+    and last.rows[0] == totals(books).map(sum => with_decimal(books, sum))
 
   var satisfied = List<List<Text>>(), remaining = List<List<Text>>()
   for at, standing in books.standings {
@@ -55,7 +64,7 @@ fn sections(books: Ledger) -> List<Section> {
     }
   }
 
-  [
+  var all: List<Section> = [
     Section {
       title: "Satisfied",
       headings: ["Requirement", "Needs", "Applied", "Waived"],
@@ -76,12 +85,22 @@ fn sections(books: Ledger) -> List<Section> {
       headings: ["Course", "Term", "Grade", "Earned", "Converted", "Where it went"],
       rows: course_rows(books),
     },
-    Section {
-      title: "Totals",
-      headings: ["Converted", "Applied", "Elective", "Refused"],
-      rows: [totals(books).map(sum => with_decimal(books, sum))],
-    },
   ]
+  if not books.allowances.is_empty() {
+    all.push(Section {
+      title: "Limits",
+      headings: ["Limit", "Allows", "Offered", "Kept", "Room left"],
+      rows: books.allowances.map(allowance => limit_row(books, allowance)),
+    })
+  }
+
+  all.push(Section {
+    title: "Totals",
+    headings: ["Converted", "Applied", "Elective", "Refused"],
+    rows: [totals(books).map(sum => with_decimal(books, sum))],
+  })
+
+  all
 }
 
 // format_table also replaces any control characters in the names that the files gave.
@@ -159,8 +178,8 @@ fn course_rows(books: Ledger) -> List<List<Text>> {
   rows
 }
 
-// A requirement is named by its position in the ledger.
-type Place = requirement(Size) | elective | refused(Refusal)
+// A requirement or a limit is named by its position in the ledger.
+type Place = requirement(Size) | elective | refused(Refusal) | over_limit(Size)
 
 data Destination { place: Place, parts: Nat }
 
@@ -185,6 +204,16 @@ fn destinations(books: Ledger, course: Size) -> List<Destination> {
     every each in result { each.place is not :refused(_) }
   }
 
+  // What a limit refused comes last, under the limit that the ledger names.
+  claim if account.course.decision is :accepted(_) and account.refused.value() > 0 {
+    result.last() is some(last)
+      and last.parts == account.refused
+      and last.place is :over_limit(limit)
+      and books.tightest_full_limit(account.course) == limit
+  } else {
+    every each in result { each.place is not :over_limit(_) }
+  }
+
   Account { course: admitted, elective, refused, .. } = books.accounts[course]
   if admitted.decision is :refused(refusal) {
     return [Destination { place: :refused(refusal), parts: refused }]
@@ -198,6 +227,11 @@ fn destinations(books: Ledger, course: Size) -> List<Destination> {
     places.push(Destination { place: :elective, parts: elective })
   }
 
+  if not refused.is_zero() {
+    limit = books.tightest_full_limit(admitted) else panic("an evaluation keeps all that has room")
+    places.push(Destination { place: :over_limit(limit), parts: refused })
+  }
+
   places
 }
 
@@ -209,9 +243,22 @@ fn where_it_went(books: Ledger, course: Size) -> Text {
         :requirement(at) => "{amount} to {books.standings[at].requirement.name}"
         :elective => "{amount} elective"
         :refused(refusal) => "refused: {refusal.reason}"
+        :over_limit(at) => "{amount} refused: over the limit for {books.allowances[at].limit.name}"
       }
     })
     .join("; ")
+}
+
+fn limit_row(books: Ledger, allowance: Allowance) -> List<Text> {
+  claim shows_limit(books, result, allowance)
+
+  [
+    allowance.limit.name,
+    with_decimal(books, allowance.allows),
+    with_decimal(books, allowance.offered),
+    with_decimal(books, allowance.kept),
+    with_decimal(books, allowance.room),
+  ]
 }
 
 fn totals(books: Ledger) -> List<Nat> {
@@ -266,6 +313,15 @@ spec fn shows_course(books: Ledger, row: [Text], course: Int) -> Bool {
 spec fn lists_courses(books: Ledger, rows: [List<Text>]) -> Bool {
   rows.size == books.accounts.size
     and every course, row in rows { shows_course(books, row, course) }
+}
+
+spec fn shows_limit(books: Ledger, row: [Text], allowance: Allowance) -> Bool {
+  row.size == 5
+    and row[0] == allowance.limit.name
+    and row[1] == with_decimal(books, allowance.allows)
+    and row[2] == with_decimal(books, allowance.offered)
+    and row[3] == with_decimal(books, allowance.kept)
+    and row[4] == with_decimal(books, allowance.room)
 }
 
 spec fn sent_to(destinations: [Destination], place: Place) -> Int {
