@@ -2,12 +2,16 @@
 // answer only takes effect by being posted to a Ledger.
 import ./admission { Course }
 import ./ledger { Ledger, Share }
+import ./overlap
 import ./policy { Policy, Requirement }
 import ./router { Need, Offer, Router }
 import ./transcript { Attempt }
 
 // The router's answer broke a rule, which is a bug in the router.
 pub data BadRouting { reason: Text }
+
+// The names of two exceeded limits that cross.
+pub data CrossedLimits { one: Text, other: Text }
 
 pub fn evaluate(policy: Policy, attempts: [Attempt]) -> Ledger {
   // Each attempt has one account, which holds exactly its converted credit.
@@ -37,6 +41,13 @@ pub fn evaluate(policy: Policy, attempts: [Attempt]) -> Ledger {
 
   courses = admission.admit(policy, attempts)
   var books = Ledger.open(courses, policy.requirements, policy.limits)
+  if overlap.find_crossing(books) is some(crossing) {
+    fail CrossedLimits {
+      one: policy.limits[crossing.one].name,
+      other: policy.limits[crossing.other].name,
+    }
+  }
+
   for found in Router.route(courses.map(offer), policy.requirements.map(need)) {
     parts = books.scale.parts(found.credits)
       else fail BadRouting { reason: "credit was cut finer than any amount in the input" }

@@ -242,6 +242,8 @@ pub fn Ledger.tightest_full_limit(self, course: Course) -> Size? {
   tightest
 }
 
+pub fn Allowance.is_exceeded(self) -> Bool { @offered.compare(@allows) > 0 }
+
 pub fn Allowance.stops(self, course: Course) -> Bool {
   @room.is_zero() and course.is_covered_by(@limit)
 }

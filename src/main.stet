@@ -69,6 +69,9 @@ fn run(options: Options) {
       admission.UnknownCalendar(unknown) => bad_input(
         "{unknown.attempt.title()}: the policy has no ratio for the calendar \"{unknown.attempt.calendar}\""
       )
+      evaluation.CrossedLimits(crossed) => bad_input(
+        "the limits \"{crossed.one}\" and \"{crossed.other}\" are both exceeded, and cover some but not all of each other's courses, which isn't handled"
+      )
       evaluation.BadRouting(bad) => Failure {
         trouble: :bad_routing,
         message: "the matching went wrong, so it isn't shown: {bad.reason}",

@@ -418,3 +418,26 @@ test "a limit can't list a grade that isn't accepted" with scenarios {
     )
   })
 }
+
+test "two exceeded limits that cross stop the run" with scenarios {
+  rules = rules_with("""
+    "unlisted_courses": "elective",
+    "requirements": [\{"name": "Writing", "credits": 3}],
+    "equivalents": [\{"college": "Cascade", "course": "ENGL 111", "toward": ["Writing"]}],
+    "limits": [
+      \{"name": "Two-year colleges", "credits": 4, "colleges": ["Cascade"]},
+      \{"name": "Pass/fail", "credits": 4, "grades": ["P"]}
+    ]
+    """)
+  rows: List<Str> = [
+    "Cascade,ENGL 111,2024-09,quarter,5,P",
+    "Cascade,ART 100,2025-01,quarter,5,A",
+    "State,PED 100,2025-09,semester,2,P",
+  ]
+  with_files(rules, rows, () => {
+    expect_refusal(
+      "policy transcript",
+      `the limits "Two-year colleges" and "Pass/fail" are both exceeded, and cover some but not all of each other's courses, which isn't handled`,
+    )
+  })
+}
