@@ -3,7 +3,7 @@
 import ./admission { Course }
 import ./ledger { Ledger, Share }
 import ./overlap
-import ./policy { Policy, Requirement }
+import ./policy { Limit, Policy, Requirement }
 import ./router { Need, Offer, Router }
 import ./transcript { Attempt }
 
@@ -48,7 +48,14 @@ pub fn evaluate(policy: Policy, attempts: [Attempt]) -> Ledger {
     }
   }
 
-  for found in Router.route(courses.map(offer), policy.requirements.map(need)) {
+  // No matching can pass a limit that isn't exceeded.
+  exceeded = books.allowances.filter(each => each.is_exceeded()).map(each => each.limit)
+  matches = Router.route(
+    courses.map(course => offer(course, exceeded)),
+    policy.requirements.map(need),
+    exceeded.map(limit => limit.credits),
+  )
+  for found in matches {
     parts = books.scale.parts(found.credits)
       else fail BadRouting { reason: "credit was cut finer than any amount in the input" }
     books.post(Share { course: found.offer, requirement: found.need, parts }) catch bad {
@@ -64,14 +71,17 @@ pub fn evaluate(policy: Policy, attempts: [Attempt]) -> Ledger {
   books
 }
 
-fn offer(course: Course) -> Offer {
+fn offer(course: Course, limits: [Limit]) -> Offer {
   match course.decision {
     :accepted(equivalent) => Offer {
       credits: course.credits,
       toward: equivalent.toward,
       may_split: equivalent.may_split,
+      limits: List
+        .filled_by(limits.size, at => Size(at))
+        .filter(at => course.is_covered_by(limits[at])),
     }
-    :refused(_) => Offer { credits: course.credits, toward: [], may_split: false }
+    :refused(_) => Offer { credits: course.credits, toward: [], may_split: false, limits: [] }
   }
 }
 

@@ -101,3 +101,10 @@ test "a wrong answer from the router is refused" {
   expect complaint_about([giving("1/7", 0)]).contains("cut finer")
   expect complaint_about([giving("2", 0)]).contains("left elective")
 }
+
+test "so is one that passes a limit by any amount" {
+  Router.route.answer_next([giving("3", 0)])
+  expect evaluated(policy_limited_by(`{"name": "All", "credits": 2.999999999999999999}`), [
+    english,
+  ]) fails BadRouting { reason: "more credit was applied than a limit allows" }
+}

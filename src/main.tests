@@ -441,3 +441,160 @@ test "two exceeded limits that cross stop the run" with scenarios {
     )
   })
 }
+
+test "a limit's room goes to the course that no other can stand in for" with scenarios {
+  rules = rules_with("""
+    "requirements": [
+      \{"name": "Writing", "credits": 3},
+      \{"name": "Arts", "credits": 3},
+      \{"name": "History", "credits": 3}
+    ],
+    "equivalents": [
+      \{"college": "Lakeside", "course": "ENG 101", "toward": ["Writing"]},
+      \{"college": "Lakeside", "course": "HIS 210", "toward": ["Writing", "History"]},
+      \{"college": "Lakeside", "course": "ART 100", "toward": ["Arts"]},
+      \{"college": "Lakeside", "course": "ENG 205", "toward": ["Writing"]}
+    ],
+    "limits": [\{"name": "Pass/fail", "credits": 3, "grades": ["P"]}]
+    """)
+  rows: List<Str> = [
+    "Lakeside,ENG 101,2024-09,semester,3,P",
+    "Lakeside,HIS 210,2024-09,semester,3,A",
+    "Lakeside,ART 100,2025-01,semester,3,P",
+    "Lakeside,ENG 205,2025-09,semester,3,B",
+  ]
+  expect_report(rules, rows, """
+    Satisfied
+      Requirement  Needs  Applied  Waived
+      Writing      3      3
+      Arts         3      3
+      History      3      3
+
+    Remaining
+      none
+
+    Where rounding each course would mislead
+      none
+
+    Courses
+      Course            Term     Grade  Earned      Converted  Where it went
+      Lakeside ENG 101  2024-09  P      3 semester  3          3 refused: over the limit for Pass/fail
+      Lakeside HIS 210  2024-09  A      3 semester  3          3 to History
+      Lakeside ART 100  2025-01  P      3 semester  3          3 to Arts
+      Lakeside ENG 205  2025-09  B      3 semester  3          3 to Writing
+
+    Limits
+      Limit      Allows  Offered  Kept  Room left
+      Pass/fail  3       6        3     0
+
+    Totals
+      Converted  Applied  Elective  Refused
+      12         9        0         3
+    """)
+}
+
+test "a waiver frees room in a limit, if that satisfies another requirement" with scenarios {
+  rules = rules_with("""
+    "max_waiver": "1/3",
+    "requirements": [
+      \{"name": "Writing", "credits": 3},
+      \{"name": "Arts", "credits": 3},
+      \{"name": "History", "credits": 3}
+    ],
+    "equivalents": [
+      \{"college": "Cascade", "course": "HIST 101", "toward": ["History"]},
+      \{"college": "Cascade", "course": "MUSC 140", "toward": ["Arts"]},
+      \{"college": "Cascade", "course": "ENGL 111", "toward": ["Writing"]}
+    ],
+    "limits": [\{"name": "All transfer", "credits": "5 2/3"}]
+    """)
+  rows: List<Str> = [
+    "Cascade,HIST 101,2024-09,quarter,5,A",
+    "Cascade,MUSC 140,2025-01,quarter,5,A",
+    "Cascade,ENGL 111,2025-04,quarter,5,C",
+  ]
+  expect_report(rules, rows, """
+    Satisfied
+      Requirement  Needs  Applied       Waived
+      Writing      3      3
+      Arts         3      2 2/3 (2.67)  1/3 (0.33)
+
+    Remaining
+      Requirement  Needs  Applied  Short by
+      History      3      0        3
+
+    Where rounding each course would mislead
+      Requirement  Rounded to     Looks like  Effect
+      Arts         whole credits  3 of 3      hides a gap of 1/3
+
+    Courses
+      Course            Term     Grade  Earned     Converted     Where it went
+      Cascade HIST 101  2024-09  A      5 quarter  3 1/3 (3.33)  3 1/3 refused: over the limit for All transfer
+      Cascade MUSC 140  2025-01  A      5 quarter  3 1/3 (3.33)  2 2/3 to Arts; 2/3 refused: over the limit for All transfer
+      Cascade ENGL 111  2025-04  C      5 quarter  3 1/3 (3.33)  3 to Writing; 1/3 refused: over the limit for All transfer
+
+    Limits
+      Limit         Allows        Offered  Kept          Room left
+      All transfer  5 2/3 (5.67)  10       5 2/3 (5.67)  0
+
+    Totals
+      Converted  Applied       Elective  Refused
+      10         5 2/3 (5.67)  0         4 1/3 (4.33)
+    """)
+}
+
+test "credit from outside a limit frees room in it for a later requirement" with scenarios {
+  rules = rules_with("""
+    "requirements": [
+      \{"name": "Humanities", "credits": 2},
+      \{"name": "Writing", "credits": 3},
+      \{"name": "Speech", "credits": 3}
+    ],
+    "equivalents": [
+      \{
+        "college": "Cascade", "course": "HUM 110", "toward": ["Humanities", "Writing"],
+        "may_split": true
+      },
+      \{"college": "State", "course": "ENG 1", "toward": ["Writing"]},
+      \{"college": "Cascade", "course": "CMST 220", "toward": ["Speech"]}
+    ],
+    "limits": [
+      \{
+        "name": "Cascade pass/fail", "credits": "3 2/3", "colleges": ["Cascade"],
+        "grades": ["P"]
+      }
+    ]
+    """)
+  rows: List<Str> = [
+    "Cascade,HUM 110,2024-09,quarter,6,P",
+    "Cascade,CMST 220,2025-01,quarter,5,P",
+    "State,ENG 1,2025-09,semester,2,P",
+  ]
+  expect_report(rules, rows, """
+    Satisfied
+      Requirement  Needs  Applied  Waived
+      Humanities   2      2
+      Writing      3      3
+
+    Remaining
+      Requirement  Needs  Applied     Short by
+      Speech       3      2/3 (0.67)  2 1/3 (2.33)
+
+    Where rounding each course would mislead
+      none
+
+    Courses
+      Course            Term     Grade  Earned      Converted     Where it went
+      Cascade HUM 110   2024-09  P      6 quarter   4             2 to Humanities; 1 to Writing; 1 refused: over the limit for Cascade pass/fail
+      Cascade CMST 220  2025-01  P      5 quarter   3 1/3 (3.33)  2/3 to Speech; 2 2/3 refused: over the limit for Cascade pass/fail
+      State ENG 1       2025-09  P      2 semester  2             2 to Writing
+
+    Limits
+      Limit              Allows        Offered       Kept          Room left
+      Cascade pass/fail  3 2/3 (3.67)  7 1/3 (7.33)  3 2/3 (3.67)  0
+
+    Totals
+      Converted     Applied       Elective  Refused
+      9 1/3 (9.33)  5 2/3 (5.67)  0         3 2/3 (3.67)
+    """)
+}

@@ -1,8 +1,9 @@
 """The Python side of router.stet."""
+from collections import Counter
 from fractions import Fraction
 
 import stet
-from routing.flow import Course
+from routing.flow import Course, Limit
 from routing.priorities import Requirement, best_matches
 
 
@@ -14,9 +15,14 @@ def to_stet(amount: Fraction) -> stet.Fraction:
     return stet.Fraction(amount.numerator, amount.denominator)
 
 
-def route(offers: list[stet.Offer], needs: list[stet.Need]) -> list[stet.Match]:
+def route(offers: list[stet.Offer], needs: list[stet.Need], limits: list[stet.Fraction]) -> list[stet.Match]:
+    covered = Counter(number for offer in offers for number in offer.limits)
+
+    def innermost_first(numbers):
+        return tuple(Limit(number, from_stet(limits[number])) for number in sorted(numbers, key=covered.get))
+
     courses = [
-        Course(number, from_stet(offer.credits), frozenset(offer.toward), offer.may_split)
+        Course(number, from_stet(offer.credits), frozenset(offer.toward), offer.may_split, innermost_first(offer.limits))
         for number, offer in enumerate(offers)
     ]
     requirements = [Requirement(from_stet(need.credits), from_stet(need.max_waiver)) for need in needs]

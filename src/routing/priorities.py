@@ -23,6 +23,7 @@ class Plan:
 
         # Every total that a best plan has is a whole number of steps.
         amounts = [course.credits for course in courses] + [amount for each in requirements for amount in each]
+        amounts += [limit.credits for course in courses for limit in course.limits]
         self.step = Fraction(1, lcm(*(amount.denominator for amount in amounts)))
 
     def promise(self, requirement, total):

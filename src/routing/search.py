@@ -4,7 +4,7 @@ A flow, which may split anything, settles most cases. If it splits a course that
 bin covering, and takes a search. That only looks for how many courses of each size a requirement gets. Flows then say
 which ones, so no time goes on trying equal courses in each other's places.
 """
-from collections import defaultdict, deque
+from collections import Counter, defaultdict, deque
 from functools import cache
 
 from .flow import Flow
@@ -17,7 +17,7 @@ class Search:
 
     def cover(self, courses, targets):
         """Returns the credit for each (course, requirement) that gives exactly these targets, or None if none does."""
-        courses, targets, matches = place_forced(courses, targets)
+        courses, targets, matches = place_forced(without_slack_limits(courses, targets), targets)
         for members, wanted in independent_groups(courses, targets):
             answer = self._solve(members, wanted)
             if answer is None:
@@ -59,8 +59,27 @@ def place_by_quota(courses, quotas):
     return placed
 
 
+def without_slack_limits(courses, targets):
+    """Returns the courses, without any limit that has room for all that the targets could take from it."""
+    on_offer = defaultdict(Counter)
+    for course in courses:
+        for limit in course.limits:
+            on_offer[limit].update(dict.fromkeys(targets.keys() & course.toward, course.credits))
+
+    slack = {
+        limit for limit, offers in on_offer.items()
+        if sum(min(credits, targets[requirement]) for requirement, credits in offers.items()) <= limit.credits
+    }
+    if not slack:
+        return courses
+    return [course._replace(limits=tuple(each for each in course.limits if each not in slack)) for course in courses]
+
+
 def place_forced(courses, targets):
-    """Places each course that has just one use left. Returns the courses and targets that remain, and the matches."""
+    """Places each course that has just one use left. Returns the courses and targets that remain, and the matches.
+
+    One that has a limit stays, since its room may be better spent on another.
+    """
     targets = {requirement: target for requirement, target in targets.items() if target}
     uses = {course.number: targets.keys() & course.toward for course in courses}
     candidates = defaultdict(list)
@@ -72,7 +91,7 @@ def place_forced(courses, targets):
     waiting = deque(courses)
     while waiting:
         course = waiting.popleft()
-        if len(uses[course.number]) == 1:
+        if len(uses[course.number]) == 1 and not course.limits:
             requirement = uses[course.number].pop()
             matches[course.number, requirement] = credits = min(course.credits, targets[requirement])
             targets[requirement] -= credits
@@ -87,11 +106,15 @@ def place_forced(courses, targets):
 
 
 def independent_groups(courses, targets):
-    """Splits a problem into (courses, targets) that share no course, as tuples, with the smallest first."""
+    """Splits a problem into (courses, targets) that share no course or limit, as tuples, with the smallest first."""
     neighbors = defaultdict(set)
+    under_limit = defaultdict(set)
     for course in courses:
-        for requirement in course.toward:
-            neighbors[requirement] |= course.toward
+        for limit in course.limits:
+            under_limit[limit.number] |= course.toward
+    for linked in [*(course.toward for course in courses), *under_limit.values()]:
+        for requirement in linked:
+            neighbors[requirement] |= linked
 
     group_of, groups = {}, []
     for start in targets:
