@@ -5,7 +5,7 @@ bundle for each requirement, with nothing used twice. It's far easier to find a 
 half of one bundle and half of another, and if there's no mix, there's no answer. Unlike a flow, a mix pays for the
 credit by which whole courses overshoot a target, so there's rarely a mix without an answer.
 
-The search narrows its `limits`, which are the counts that each requirement may have of each size, until a mix's counts
+The search narrows its `ranges`, which are the counts that each requirement may have of each size, until a mix's counts
 are whole numbers.
 """
 from collections import Counter, defaultdict
@@ -21,8 +21,8 @@ class Bundle(NamedTuple):
     counts: dict[int, int]  # of whole courses, by size
     uses: dict[int, int]  # by resource
 
-    def is_within(self, limits):
-        return all(self.counts[size] in allowed for size, allowed in limits[self.requirement].items())
+    def is_within(self, ranges):
+        return all(self.counts[size] in allowed for size, allowed in ranges[self.requirement].items())
 
 
 class Menu(NamedTuple):
@@ -34,11 +34,11 @@ class Menu(NamedTuple):
     whole: dict[int, list[int]]  # by size, the resource of each course
     divisible: dict[int, int]  # by resource, the credit that may be split
 
-    def cheapest(self, prices, limits):
-        """The cheapest bundle that's within the limits, or None if there's none at all."""
+    def cheapest(self, prices, ranges):
+        """The cheapest bundle that's within the ranges, or None if there's none at all."""
         options = []
         divisible = sorted(self.divisible, key=prices.__getitem__)
-        for total, (cost, picks) in self._cheapest_by_total(prices, limits).items():
+        for total, (cost, picks) in self._cheapest_by_total(prices, ranges).items():
             pieces = {}
             for resource in divisible:
                 if total < self.target:
@@ -56,11 +56,11 @@ class Menu(NamedTuple):
         uses.update(pieces)
         return Bundle(self.requirement, dict(zip(self.whole, map(len, picks))), uses)
 
-    def _cheapest_by_total(self, prices, limits):
+    def _cheapest_by_total(self, prices, ranges):
         """For each total that whole courses can come to, its least cost, and the resources picked of each size."""
         best = {0: (0, ())}
         for size, resources in self.whole.items():
-            allowed = limits[self.requirement][size]
+            allowed = ranges[self.requirement][size]
             by_price = sorted(resources, key=prices.__getitem__)
             before, best = best, {}
             for count in allowed:
@@ -84,12 +84,12 @@ def find_quotas(courses, targets):
     scale = lcm(*(amount.denominator for amount in [*(course.credits for course in courses), *targets.values()]))
     stocks, menus = take_stock(courses, targets, scale)
 
-    # One mix serves the whole search, since it takes few steps to go from one set of limits to the next.
+    # One mix serves the whole search, since it takes few steps to go from one set of ranges to the next.
     mix = Mix(stocks)
     waiting = [{menu.requirement: {size: range(len(each) + 1) for size, each in menu.whole.items()} for menu in menus}]
     while waiting:
-        limits = waiting.pop()
-        if not fill(mix, menus, limits):
+        ranges = waiting.pop()
+        if not fill(mix, menus, ranges):
             continue
 
         quotas = average_counts(mix)
@@ -99,9 +99,9 @@ def find_quotas(courses, targets):
 
         # If a requirement has 1 1/2 courses of some size, then an answer has at most 1, or at least 2.
         size, _, requirement = max(uneven)
-        allowed, cut = limits[requirement][size], ceil(quotas[requirement, size])
+        allowed, cut = ranges[requirement][size], ceil(quotas[requirement, size])
         for part in range(allowed.start, cut), range(cut, allowed.stop):
-            waiting.append(limits | {requirement: limits[requirement] | {size: part}})
+            waiting.append(ranges | {requirement: ranges[requirement] | {size: part}})
     return None
 
 
@@ -123,13 +123,13 @@ def take_stock(courses, targets, scale):
     return stocks, list(menus.values())
 
 
-def fill(mix, menus, limits):
-    """Improves the mix until each requirement has a bundle's worth. Returns false if the limits don't allow that."""
-    mix.value_only(lambda bundle: bundle.is_within(limits))
+def fill(mix, menus, ranges):
+    """Improves the mix until each requirement has a bundle's worth. Returns false if the ranges don't allow that."""
+    mix.value_only(lambda bundle: bundle.is_within(ranges))
     while mix.worth() < len(menus):
         has_changed = False
         for menu in menus:
-            bundle = menu.cheapest(mix.prices, limits)
+            bundle = menu.cheapest(mix.prices, ranges)
             if bundle is None:
                 return False
             has_changed |= mix.offer(bundle)
