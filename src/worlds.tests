@@ -1,6 +1,7 @@
 // Drawn policies and transcripts, for the tests that compare the program with a model. A world
 // counts in whole parts of a credit, and only meets the program as the text of its two files.
 import big
+import json
 import random
 import ./evaluation
 import ./ledger { Ledger }
@@ -15,6 +16,9 @@ pub data Class { toward: List<Int>, may_split: Bool, times: Int }
 
 // A row of the transcript, worth `parts` once it's converted. An unlisted course has no class.
 pub data Row { college: Text, class: Int?, month: Int, calendar: Calendar, parts: Int, grade: Text }
+
+// A limit of the policy. An empty list here is one that the policy leaves out.
+pub data Cap { parts: Int, colleges: List<Text>, grades: List<Text> }
 
 pub table Calendar | numerator: Int | denominator: Int {
   semester         | 1              | 1
@@ -31,6 +35,7 @@ pub data World {
   goals: List<Goal>,
   classes: List<Class>,
   rows: List<Row>,
+  caps: List<Cap> = [],
 }
 
 // Best first, which isn't the alphabet's order.
@@ -125,6 +130,39 @@ pub fn World.counted(self, class: Int) -> List<Int> {
   counted
 }
 
+// The positions of the rows that a cap covers.
+pub fn World.covered(self, cap: Cap) -> List<Int> {
+  List.filled_by(@rows.size, at => at).filter(at => {
+    @refusal(at) is none
+      and (cap.colleges.is_empty() or cap.colleges.has(@rows[at].college))
+      and (cap.grades.is_empty() or cap.grades.has(@rows[at].grade))
+  })
+}
+
+pub fn World.offered(self, cap: Cap) -> Int { @covered(cap).sum(at => @rows[at].parts) }
+
+pub fn World.has_crossing(self) -> Bool {
+  exceeded = @caps.filter(cap => @offered(cap) > cap.parts).map(cap => Set.of(@covered(cap)))
+  exceeded.any(one => {
+    exceeded.any(other => one.has_any(other) and not one.has_all(other) and not other.has_all(one))
+  })
+}
+
+// Gives the world one to three caps, most of which are exceeded. They may cross.
+pub fn World.draw_caps(edit self, edit rng: random.Rng) {
+  @caps = List.filled_by(one_of(edit rng, [1, 2, 3, 3]), _ => {
+    colleges: List<Text> = rng.sample(["X", "Y"], rng.below(2))
+    cap = Cap { parts: 0, colleges, grades: rng.sample(accepted_grades, rng.below(3)) }
+    offered = @offered(cap)
+    Cap { ..cap, parts: rng.between(offered / 3, offered + 1) }
+  })
+}
+
+pub fn World.draw_uncrossed_caps(edit self, edit rng: random.Rng) {
+  @draw_caps(edit rng)
+  while @has_crossing() { @draw_caps(edit rng) }
+}
+
 fn World.policy_json(self) -> Text {
   calendars = Calendar.all.map(calendar => {
     "\"{calendar.name}\": \"{calendar.numerator}/{calendar.denominator}\""
@@ -150,11 +188,19 @@ fn World.policy_json(self) -> Text {
       """
   })
 
+  limits = List.filled_by(@caps.size, at => {
+    cap = @caps[at]
+    var fields = "\"name\": \"L{at}\", \"credits\": \"{cap.parts}/{@parts_per_credit}\""
+    if not cap.colleges.is_empty() { fields.add(", \"colleges\": {json.encode(cap.colleges)}") }
+    if not cap.grades.is_empty() { fields.add(", \"grades\": {json.encode(cap.grades)}") }
+    "\{{fields}}"
+  })
+
   grades = accepted_grades.map(grade => "\"{grade}\"")
   """
     \{
       "calendars": \{{calendars.join(", ")}}, "accepted_grades": [{grades.join(", ")}],
-      "repeats": "{@repeats.name}",
+      "repeats": "{@repeats.name}", "limits": [{limits.join(", ")}],
       "requirements": [{requirements.join(", ")}], "equivalents": [{equivalents.join(", ")}]
     }
     """

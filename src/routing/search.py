@@ -1,7 +1,7 @@
 """Reaches a target for each requirement, when some courses can't be split.
 
 A flow, which may split anything, settles most cases. If it splits a course that it mustn't, the problem is as hard as
-bin covering, and takes a search. That only looks for how many courses of each size a requirement gets. Flows then say
+bin covering, and takes a search. That only looks for how many courses of each sort a requirement gets. Flows then say
 which ones, so no time goes on trying equal courses in each other's places.
 """
 from collections import Counter, defaultdict, deque
@@ -50,10 +50,10 @@ def place_by_quota(courses, quotas):
     """Returns the courses that fill the quotas, each tied to one requirement."""
     by_number = {course.number: course for course in courses}
     placed = []
-    for credits in sorted({course.credits for course in courses}):
+    for sort, wanted in sorted(quotas.items()):
         # A flow of ones into whole numbers splits nothing.
-        flow = Flow([course._replace(credits=1) for course in courses if course.credits == credits])
-        if not flow.fill({requirement: quota for (requirement, size), quota in quotas.items() if size == credits}):
+        flow = Flow([each._replace(credits=1, limits=()) for each in courses if (each.credits, each.limits) == sort])
+        if not flow.fill(wanted):
             raise AssertionError("the quotas were made from these courses")
         placed += [by_number[number]._replace(toward=frozenset([place])) for number, place in flow.matches()]
     return placed
