@@ -1,4 +1,7 @@
+import random
+import ./evaluation
 import ./samples { opened, policy_limited_by }
+import ./worlds { Class, Goal, enrolled }
 
 // Whether a limit on Cascade crosses one on passes, if each allows this much, and the transcript
 // has these rows. Each row has 3 credits.
@@ -34,4 +37,18 @@ test "a refused attempt can't make limits cross" {
   repeat = "Cascade,MATH 151,2025-01,semester,3,P"
   expect not crosses(0, 0, [both, only_cascade, unlisted])
   expect not crosses(0, 0, [repeat, only_cascade, only_pass])
+}
+
+test "no overlap stops the run, except where two exceeded limits cross" (seed: u64) {
+  classes = List.filled(8, Class { toward: [0], may_split: false, times: 1 })
+  var rng = random.new(seed)
+  for _ in 0..5 {
+    var world = enrolled(edit rng, [Goal { parts: 9, waivable: 0 }], classes, [1, 2, 3])
+    world.draw_caps(edit rng)
+    if world.has_crossing() {
+      expect world.evaluated() fails evaluation.CrossedLimits { .. }
+    } else {
+      expect world.evaluated() succeeds
+    }
+  }
 }

@@ -1,12 +1,29 @@
 // Reads the printed report of a drawn world, and works out from the world what each cell should be.
 // All that it takes from the ledger is which course gave how much to which requirement.
 import random
-import ./worlds { Class, Goal, World, enrolled, one_of }
+import ./worlds { Cap, Class, Goal, World, enrolled, one_of }
 
-// A world that's been evaluated, where `given[row][goal]` is in the world's parts.
-data Outcome { world: World, given: List<List<Int>>, printed: Text }
+// A world that's been evaluated, where `given[row][goal]` and `kept[row]` are in the world's parts.
+data Outcome { world: World, given: List<List<Int>>, kept: List<Int>, printed: Text }
 
-fn drawn_outcome(edit rng: random.Rng) -> Outcome {
+// Tops up what each row gave, a part at a time, until one more would pass a cap.
+fn kept_by_row(world: World, given: [List<Int>]) -> List<Int> {
+  covered = world.caps.map(cap => (world.covered(cap), cap.parts))
+  var kept = given.map(row => row.sum())
+  for at in List.filled_by(kept.size, at => at).sorted_by(at => (world.rows[at].month, at)) {
+    while world.refusal(at) is none and kept[at] < world.rows[at].parts {
+      kept[at] += 1
+      if covered.any(((rows, allows)) => rows.sum(row => kept[row]) > allows) {
+        kept[at] -= 1
+        break
+      }
+    }
+  }
+
+  kept
+}
+
+fn drawn_outcome(edit rng: random.Rng, has_caps: Bool = false) -> Outcome {
   goals = List.filled_by(rng.between(1, 6), _ => {
     parts = rng.between(1, 30)
     Goal { parts, waivable: rng.below(min(parts, 6)) }
@@ -22,6 +39,7 @@ fn drawn_outcome(edit rng: random.Rng) -> Outcome {
   // Eighths and 200ths have halves to round at two places, and 20ths at one.
   var world = enrolled(edit rng, goals, classes, List.filled_by(20, size => size + 1))
   world.parts_per_credit = one_of(edit rng, [1, 2, 3, 3, 6, 7, 8, 12, 20, 200])
+  if has_caps { world.draw_uncrossed_caps(edit rng) }
 
   books = world.evaluated()
   var given = List.filled(world.rows.size, List.filled(world.goals.size, 0))
@@ -29,7 +47,7 @@ fn drawn_outcome(edit rng: random.Rng) -> Outcome {
     given[share.course][share.requirement] += world.parts_of(books, share.parts)
   }
 
-  Outcome { world, given, printed: report(books) }
+  Outcome { world, given, kept: kept_by_row(world, given), printed: report(books) }
 }
 
 // The rows under a title. Each is cut where the headings begin, so a cell in the wrong column
@@ -94,7 +112,18 @@ fn Outcome.expect_requirements(self) {
   expect @rows_under("Remaining", ["Requirement", "Needs", "Applied", "Short by"]) == remaining
 }
 
-// What isn't given is elective, so these add up to the row's converted credit.
+fn Outcome.kept_under(self, cap: Cap) -> Int { @world.covered(cap).sum(row => @kept[row]) }
+
+fn Outcome.cap_to_name(self, row: Int) -> Int {
+  List
+      .filled_by(@world.caps.size, at => at)
+      .filter(at => @world.covered(@world.caps[at]).has(row))
+      .filter(at => @kept_under(@world.caps[at]) == @world.caps[at].parts)
+      .min_by(at => (@world.caps[at].parts, at))
+    else panic("a full cap covers the row")
+}
+
+// What isn't given is elective or over a limit, so these add up to the row's converted credit.
 fn Outcome.places_of(self, row: Int) -> Text {
   if @world.refusal(row) is some(reason) { return "refused: {reason}" }
 
@@ -103,8 +132,14 @@ fn Outcome.places_of(self, row: Int) -> Text {
     if parts > 0 { places.push("{@exactly(parts)} to R{goal}") }
   }
 
-  rest = @world.rows[row].parts - @given[row].sum()
+  rest = @kept[row] - @given[row].sum()
   if rest != 0 { places.push("{@exactly(rest)} elective") }
+
+  over = @world.rows[row].parts - @kept[row]
+  if over != 0 {
+    places.push("{@exactly(over)} refused: over the limit for L{@cap_to_name(row)}")
+  }
+
   places.join("; ")
 }
 
@@ -129,29 +164,45 @@ fn Outcome.expect_courses(self) {
     == courses
 }
 
-fn Outcome.expect_totals(self) {
-  var refused = 0
-  for at, row in @world.rows {
-    if @world.refusal(at) is not none { refused += row.parts }
+fn Outcome.expect_limits(self) {
+  if @world.caps.is_empty() {
+    expect not @printed.contains("Limits")
+    return
   }
 
+  var limits = List<List<Text>>()
+  for at, cap in @world.caps {
+    kept = @kept_under(cap)
+    expect kept <= cap.parts
+    amounts = [cap.parts, @world.offered(cap), kept, cap.parts - kept].map(parts => @amount(parts))
+    limits.push(["L{at}"] + amounts)
+  }
+
+  expect @rows_under("Limits", ["Limit", "Allows", "Offered", "Kept", "Room left"]) == limits
+}
+
+fn Outcome.expect_totals(self) {
   converted = @world.rows.sum(row => row.parts)
+  refused = converted - @kept.sum()
   applied = @given.sum(row => row.sum())
   expect @rows_under("Totals", ["Converted", "Applied", "Elective", "Refused"])
     == [[converted, applied, converted - applied - refused, refused].map(sum => @amount(sum))]
 }
 
-test "the report shows each requirement, waiver and course as it is" (seed: u64) {
+test "the report shows each requirement, waiver, course and limit as it is" (seed: u64) {
+  has_caps = each(false, true)
   var rng = random.new(seed)
   for _ in 0..3 {
-    outcome = drawn_outcome(edit rng)
+    outcome = drawn_outcome(edit rng, has_caps)
     outcome.expect_requirements()
     outcome.expect_courses()
+    outcome.expect_limits()
     outcome.expect_totals()
   }
 }
 
-// For each course that could serve the goal, the credit that it didn't give to other goals.
+// For each course that could serve the goal, the credit that it kept and didn't give to other
+// goals.
 fn Outcome.on_hand(self, goal: Int) -> List<Int> {
   var amounts = List<Int>()
   for at, row in @world.rows {
@@ -160,7 +211,7 @@ fn Outcome.on_hand(self, goal: Int) -> List<Int> {
     class = @world.classes[row.class else panic("an unlisted course is refused")]
     elsewhere = @given[at].sum() - @given[at][goal]
     if class.toward.has(goal) and (class.may_split or elsewhere == 0) {
-      amounts.push(row.parts - elsewhere)
+      amounts.push(@kept[at] - elsewhere)
     }
   }
 
@@ -201,8 +252,9 @@ fn Outcome.expect_notes(self) -> List<List<Text>> {
 }
 
 test "there's a note on rounding exactly where it would mislead" (seed: u64) {
+  has_caps = each(false, true)
   var rng = random.new(seed)
-  for _ in 0..3 { _ = drawn_outcome(edit rng).expect_notes() }
+  for _ in 0..3 { _ = drawn_outcome(edit rng, has_caps).expect_notes() }
 }
 
 test "the drawn worlds reach each kind of note with a split course" {
