@@ -2,7 +2,7 @@
 // a course can fit any of the requirements, which would be too much for the model in
 // exhaustive.tests.
 import random
-import ./worlds { Class, Goal, World, enrolled, one_of }
+import ./worlds { Cap, Class, Goal, World, enrolled, one_of }
 
 const goal_count = 12
 
@@ -31,11 +31,50 @@ fn planted_world(edit rng: random.Rng) -> World {
   world
 }
 
-test "every requirement is met, if there's a way to meet them all" (seed: u64) {
-  set_time_limit(120s)  // Most worlds take a moment, but a rare one takes a long search.
-  var rng = random.new(seed)
-  world = planted_world(edit rng)
+fn expect_all_met(world: World) {
   books = world.evaluated()
   expect books.standings.map(standing => world.parts_of(books, standing.applied))
     == world.goals.map(goal => goal.parts)
+}
+
+test "every requirement is met, if there's a way to meet them all" (seed: u64) {
+  set_time_limit(120s)  // Most worlds take a moment, but a rare one takes a long search.
+  var rng = random.new(seed)
+  expect_all_met(planted_world(edit rng))
+}
+
+// The same, with three caps that can't cross, and that have just enough room for what's planted.
+// Then some courses grow, and more are added, up to 60 rows.
+fn capped_world(edit rng: random.Rng) -> World {
+  var world = planted_world(edit rng)
+  all = Cap { parts: 0, colleges: [], grades: [] }
+  at_x = Cap { ..all, colleges: ["X"] }
+  at_y = Cap { ..all, colleges: ["Y"] }
+  best_at_x = Cap { ..at_x, grades: ["A"] }
+  caps: List<Cap> = one_of(edit rng, [
+    [all, at_x, best_at_x],
+    [best_at_x, all, at_y],
+    [at_y, best_at_x, Cap { ..at_x, grades: ["B"] }],
+  ])
+  world.caps = caps.map(cap => Cap { ..cap, parts: world.offered(cap) })
+
+  for edit row in world.rows {
+    if row.parts > 0 and rng.below(8) == 0 { row.parts = 12 }
+  }
+
+  for _ in 0..rng.between(1, 60 - world.rows.size) {
+    toward = rng.sample(List.filled_by(goal_count, goal => goal), rng.between(1, 3))
+    world.rows.push(worlds.passed_row(edit rng, world.classes.size, one_of(edit rng, [6, 9, 10])))
+    world.classes.push(Class { toward, may_split: false, times: 1 })
+  }
+
+  world
+}
+
+// The time limit is part of this test. Its seeds are fixed, since no search is quick on every
+// world.
+test "every requirement is met, if three limits have just enough room for that" {
+  set_time_limit(60s)
+  var rng = random.new(u64(each(0..20)))
+  expect_all_met(capped_world(edit rng))
 }

@@ -45,7 +45,7 @@ pub fn one_of<T: Copy>(edit rng: random.Rng, choices: [T]) -> T {
   rng.choice(choices) else panic("there's something to choose")
 }
 
-fn passed_row(edit rng: random.Rng, class: Int?, parts: Int) -> Row {
+pub fn passed_row(edit rng: random.Rng, class: Int?, parts: Int) -> Row {
   Row {
     college: one_of(edit rng, ["X", "X", "Y"]),
     class,

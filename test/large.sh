@@ -33,4 +33,10 @@ for may_split in true false; do
   sed '$s/,5,A/,4.9,A/' transcript > shorter
   "$PROGRAM" policy shorter > report
   expect_line 'R199 10 9 14/15 (9.93) 1/15 (0.07)'
+
+  # With room for a thousandth of a credit less than all, that's just what the last one lacks.
+  sed '1s/^{/{"limits": [{"name": "All", "credits": 1999.999}], /' policy > limited
+  "$PROGRAM" limited transcript > report
+  expect_line 'R199 10 9 999/1000 (10.00) 1/1000 (0.00)'
+  expect_line '2000 1999 999/1000 (2000.00) 0 1/1000 (0.00)'
 done
