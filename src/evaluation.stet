@@ -1,7 +1,7 @@
 // Evaluates a transcript. Nothing can be proved about the Python that routes the credit, so its
 // answer only takes effect by being posted to a Ledger.
 import ./admission { Course }
-import ./ledger { Ledger, Share }
+import ./ledger { Allowance, Ledger, Share }
 import ./overlap
 import ./policy { Limit, Policy, Requirement }
 import ./router { Need, Offer, Router }
@@ -38,6 +38,7 @@ pub fn evaluate(policy: Policy, attempts: [Attempt]) -> Ledger {
   }
 
   claim if succeeds { leaves_no_credit_idle(result) }
+  claim if succeeds { refuses_nothing_needlessly(result) }
 
   courses = admission.admit(policy, attempts)
   var books = Ledger.open(courses, policy.requirements, policy.limits)
@@ -66,6 +67,12 @@ pub fn evaluate(policy: Policy, attempts: [Attempt]) -> Ledger {
   keep_electives(edit books)
   if has_idle_credit(books) {
     fail BadRouting { reason: "credit was left elective that a requirement needs" }
+  }
+
+  if has_needless_refusal(books) {
+    fail BadRouting {
+      reason: "a limit refused credit that a requirement needs, and kept electives",
+    }
   }
 
   books
@@ -111,6 +118,31 @@ fn has_idle_credit(books: Ledger) -> Bool {
   false
 }
 
+// Whether some credit that a limit refused could go straight to a requirement that has a gap, in
+// place of elective credit.
+fn has_needless_refusal(books: Ledger) -> Bool {
+  claim result == not refuses_nothing_needlessly(books)
+
+  all_applied = books.allowances.filter(allowance => is_all_applied(books, allowance))
+  for course, account in books.accounts {
+    if account.refused.is_zero() { continue }
+    if all_applied.any(each => account.course.is_covered_by(each.limit)) { continue }
+
+    for requirement, standing in books.standings {
+      if not standing.gap.is_zero() and books.may_serve(course, requirement) { return true }
+    }
+  }
+
+  false
+}
+
+// Whether all of a limit's room has gone to requirements.
+fn is_all_applied(books: Ledger, allowance: Allowance) -> Bool {
+  allowance.room.is_zero() and books.accounts.all(each => {
+    each.elective.is_zero() or not each.course.is_covered_by(allowance.limit)
+  })
+}
+
 // If a course has elective credit while a requirement that it counts toward has a gap, then it may
 // not be split, and already serves another. This doesn't call `may_serve`, so that it checks that
 // too.
@@ -123,6 +155,31 @@ spec fn leaves_no_credit_idle(books: Ledger) -> Bool {
           and equivalent.toward.has(requirement) {
         not equivalent.may_split
           and books.shares.any(share => share.course == course and share.requirement != requirement)
+      }
+    }
+  }
+}
+
+// If a limit refused some of a course while a requirement that it counts toward has a gap, then one
+// of its limits is full and has no elective to give up, or it's kept whole for another requirement.
+spec fn refuses_nothing_needlessly(books: Ledger) -> Bool {
+  every course, account in books.accounts {
+    every requirement, standing in books.standings {
+      if account.refused.value() > 0
+          and standing.gap.value() > 0
+          and account.course.decision is :accepted(equivalent)
+          and equivalent.toward.has(requirement) {
+        (any allowance in books.allowances {
+          account.course.is_covered_by(allowance.limit)
+            and allowance.room.value() == 0
+            and every other in books.accounts {
+              if other.course.is_covered_by(allowance.limit) { other.elective.value() == 0 }
+            }
+        })
+          or (not equivalent.may_split
+            and books.shares.any(
+              share => share.course == course and share.requirement != requirement
+            ))
       }
     }
   }

@@ -108,3 +108,11 @@ test "so is one that passes a limit by any amount" {
     english,
   ]) fails BadRouting { reason: "more credit was applied than a limit allows" }
 }
+
+test "so is one that leaves a limit's room to an elective, and refuses a course that's needed" {
+  Router.route.answer_next([])
+  policy = policy_limited_by(`{"name": "All", "credits": 1}`)
+  expect evaluated(policy, ["Lakeside,PED 100,2024-01,semester,1,P", english]) fails BadRouting {
+    reason: "a limit refused credit that a requirement needs, and kept electives",
+  }
+}
