@@ -1,7 +1,7 @@
 // Converts each attempt on a transcript to the receiving college's credit, and decides whether that
 // credit is accepted.
 import ./fraction { Fraction }
-import ./policy { CourseKey, Equivalent, Limit, Policy }
+import ./policy { CourseKey, Equivalent, Policy }
 import ./transcript { Attempt }
 
 pub table Refusal | reason: Str {
@@ -15,11 +15,6 @@ pub type Decision = accepted(Equivalent) | refused(Refusal)
 
 // An attempt, with its converted credit.
 pub data Course { attempt: Attempt, credits: Fraction, decision: Decision }
-
-// A limit goes by the attempt's own row, and not by the other names that its course has.
-pub fn Course.is_covered_by(self, limit: Limit) -> Bool {
-  @decision is :accepted(_) and limit.matches(@attempt.college, @attempt.grade)
-}
 
 pub data UnknownCalendar { attempt: Attempt }
 

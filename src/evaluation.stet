@@ -1,9 +1,9 @@
 // Evaluates a transcript. Nothing can be proved about the Python that routes the credit, so its
 // answer only takes effect by being posted to a Ledger.
-import ./admission { Course }
-import ./ledger { Allowance, Ledger, Share }
+import ./admission
+import ./ledger { Account, Allowance, Ledger, Share }
 import ./overlap
-import ./policy { Limit, Policy, Requirement }
+import ./policy { Policy, Requirement }
 import ./router { Need, Offer, Router }
 import ./transcript { Attempt }
 
@@ -49,12 +49,10 @@ pub fn evaluate(policy: Policy, attempts: [Attempt]) -> Ledger {
     }
   }
 
-  // No matching can pass a limit that isn't exceeded.
-  exceeded = books.allowances.filter(each => each.is_exceeded()).map(each => each.limit)
   matches = Router.route(
-    courses.map(course => offer(course, exceeded)),
+    books.accounts.map(account => offer(account, books.allowances)),
     policy.requirements.map(need),
-    exceeded.map(limit => limit.credits),
+    policy.limits.map(limit => limit.credits),
   )
   for found in matches {
     parts = books.scale.parts(found.credits)
@@ -78,15 +76,15 @@ pub fn evaluate(policy: Policy, attempts: [Attempt]) -> Ledger {
   books
 }
 
-fn offer(course: Course, limits: [Limit]) -> Offer {
+// Leaves out the limits that aren't exceeded. No matching can pass those, and they may cross.
+fn offer(account: Account, allowances: [Allowance]) -> Offer {
+  course = account.course
   match course.decision {
     :accepted(equivalent) => Offer {
       credits: course.credits,
       toward: equivalent.toward,
       may_split: equivalent.may_split,
-      limits: List
-        .filled_by(limits.size, at => Size(at))
-        .filter(at => course.is_covered_by(limits[at])),
+      limits: account.limits.filter(at => allowances[at].is_exceeded()),
     }
     :refused(_) => Offer { credits: course.credits, toward: [], may_split: false, limits: [] }
   }
@@ -123,10 +121,9 @@ fn has_idle_credit(books: Ledger) -> Bool {
 fn has_needless_refusal(books: Ledger) -> Bool {
   claim result == not refuses_nothing_needlessly(books)
 
-  all_applied = books.allowances.filter(allowance => is_all_applied(books, allowance))
+  all_applied = List.filled_by(books.allowances.size, at => is_all_applied(books, at))
   for course, account in books.accounts {
-    if account.refused.is_zero() { continue }
-    if all_applied.any(each => account.course.is_covered_by(each.limit)) { continue }
+    if account.refused.is_zero() or account.limits.any(at => all_applied[at]) { continue }
 
     for requirement, standing in books.standings {
       if not standing.gap.is_zero() and books.may_serve(course, requirement) { return true }
@@ -137,10 +134,11 @@ fn has_needless_refusal(books: Ledger) -> Bool {
 }
 
 // Whether all of a limit's room has gone to requirements.
-fn is_all_applied(books: Ledger, allowance: Allowance) -> Bool {
-  allowance.room.is_zero() and books.accounts.all(each => {
-    each.elective.is_zero() or not each.course.is_covered_by(allowance.limit)
-  })
+fn is_all_applied(books: Ledger, limit: Size) -> Bool {
+  require limit < books.allowances.size
+
+  books.allowances[limit].room.is_zero()
+    and books.accounts.all(each => each.elective.is_zero() or not each.limits.has(limit))
 }
 
 // If a course has elective credit while a requirement that it counts toward has a gap, then it may
@@ -169,12 +167,10 @@ spec fn refuses_nothing_needlessly(books: Ledger) -> Bool {
           and standing.gap.value() > 0
           and account.course.decision is :accepted(equivalent)
           and equivalent.toward.has(requirement) {
-        (any allowance in books.allowances {
-          account.course.is_covered_by(allowance.limit)
-            and allowance.room.value() == 0
-            and every other in books.accounts {
-              if other.course.is_covered_by(allowance.limit) { other.elective.value() == 0 }
-            }
+        (any limit in 0..books.allowances.size {
+          books.is_stopped_by(account, limit) and every other in books.accounts {
+            if other.limits.has(limit) { other.elective.value() == 0 }
+          }
         })
           or (not equivalent.may_split
             and books.shares.any(

@@ -7,7 +7,15 @@ import ./fraction { Fraction }
 import ./policy { Limit, Requirement }
 import ./scale { Scale }
 
-pub data Account { course: Course, converted: Nat, applied: Nat, elective: Nat, refused: Nat }
+pub data Account {
+  course: Course,
+  limits: List<Size>,  // those that cover it, by their positions in the ledger's allowances
+  converted: Nat,
+  applied: Nat,
+  elective: Nat,
+  refused: Nat,
+}
+
 pub data Standing { requirement: Requirement, required: Nat, waivable: Nat, applied: Nat, gap: Nat }
 pub data Allowance { limit: Limit, allows: Nat, offered: Nat, kept: Nat, room: Nat }
 
@@ -37,9 +45,9 @@ pub type Ledger {
     if account.course.decision is :refused(_) { account.refused == account.converted }
   }
   // **Within the limits.** The courses that a limit covers keep no more than it allows.
-  claim every each in @allowances {
-    each.offered.value() == offered_under(@accounts, each.limit)
-      and each.kept.value() == kept_under(@accounts, each.limit)
+  claim every at, each in @allowances {
+    each.offered.value() == offered_under(@accounts, at)
+      and each.kept.value() == kept_under(@accounts, at)
       and each.kept.value() + each.room.value() == each.allows.value()
   }
   // **Spent once.** The shares add up to what each course gave, and to what each requirement got.
@@ -72,13 +80,13 @@ pub spec fn given_to(shares: [Share], requirement: Int) -> Int {
   shares.sum(share => if share.requirement == requirement { share.parts.value() } else { 0 })
 }
 
-pub spec fn offered_under(accounts: [Account], limit: Limit) -> Int {
-  accounts.sum(each => if each.course.is_covered_by(limit) { each.converted.value() } else { 0 })
+pub spec fn offered_under(accounts: [Account], limit: Int) -> Int {
+  accounts.sum(each => if each.limits.has(limit) { each.converted.value() } else { 0 })
 }
 
-pub spec fn kept_under(accounts: [Account], limit: Limit) -> Int {
+pub spec fn kept_under(accounts: [Account], limit: Int) -> Int {
   accounts.sum(each => {
-    if each.course.is_covered_by(limit) { each.applied.value() + each.elective.value() } else { 0 }
+    if each.limits.has(limit) { each.applied.value() + each.elective.value() } else { 0 }
   })
 }
 
@@ -95,12 +103,12 @@ pub fn Ledger.open(courses: [Course], requirements: [Requirement], limits: [Limi
       + limits.map(limit => limit.credits)
   )
 
-  accounts = courses.map(course => open_account(scale, course))
+  accounts = courses.map(course => open_account(scale, course, limits))
   Ledger {
     scale,
     accounts,
     standings: requirements.map(requirement => open_standing(scale, requirement)),
-    allowances: limits.map(limit => open_allowance(scale, accounts, limit)),
+    allowances: List.filled_by(limits.size, at => open_allowance(scale, accounts, limits[at], at)),
     shares: [],
   }
 }
@@ -109,9 +117,28 @@ fn parts_of(scale: Scale, amount: Fraction) -> Nat {
   scale.parts(amount) else panic("the scale was made to fit this amount")
 }
 
-fn open_account(scale: Scale, course: Course) -> Account {
+fn open_account(scale: Scale, course: Course, limits: [Limit]) -> Account {
   converted = parts_of(scale, course.credits)
-  Account { course, converted, applied: Nat.zero(), elective: Nat.zero(), refused: converted }
+  Account {
+    course,
+    limits: limits_covering(course, limits),
+    converted,
+    applied: Nat.zero(),
+    elective: Nat.zero(),
+    refused: converted,
+  }
+}
+
+// A limit goes by the attempt's own row, and not by the other names that its course has.
+fn limits_covering(course: Course, limits: [Limit]) -> List<Size> {
+  if course.decision is :refused(_) { return [] }
+
+  var covering = List<Size>()
+  for at, limit in limits {
+    if limit.matches(course.attempt.college, course.attempt.grade) { covering.push(at) }
+  }
+
+  covering
 }
 
 fn open_standing(scale: Scale, requirement: Requirement) -> Standing {
@@ -120,10 +147,10 @@ fn open_standing(scale: Scale, requirement: Requirement) -> Standing {
   Standing { requirement, required, waivable, applied: Nat.zero(), gap: required }
 }
 
-fn open_allowance(scale: Scale, accounts: [Account], limit: Limit) -> Allowance {
+fn open_allowance(scale: Scale, accounts: [Account], limit: Limit, at: Size) -> Allowance {
   var offered = Nat.zero()
   for account in accounts {
-    if account.course.is_covered_by(limit) { offered = offered.add(account.converted) }
+    if account.limits.has(at) { offered = offered.add(account.converted) }
   }
 
   allows = parts_of(scale, limit.credits)
@@ -148,21 +175,19 @@ pub fn Ledger.may_serve(self, course: Size, requirement: Size) -> Bool {
     or @shares.all(share => share.course != course or share.requirement == requirement)
 }
 
-// The most of these parts of a course's credit that its limits have room for.
-fn within_room(allowances: [Allowance], course: Course, parts: Nat) -> Nat {
+// The most of these parts that the limits at these positions all have room for.
+fn within_room(allowances: [Allowance], limits: [Size], parts: Nat) -> Nat {
   var most = parts
-  for allowance in allowances {
-    if course.is_covered_by(allowance.limit) and allowance.room.compare(most) < 0 {
-      most = allowance.room
-    }
+  for at, allowance in allowances {
+    if limits.has(at) and allowance.room.compare(most) < 0 { most = allowance.room }
   }
 
   most
 }
 
-fn use_room(edit allowances: List<Allowance>, course: Course, parts: Nat) {
-  for edit allowance in allowances {
-    if course.is_covered_by(allowance.limit) {
+fn use_room(edit allowances: List<Allowance>, limits: [Size], parts: Nat) {
+  for at, edit allowance in allowances {
+    if limits.has(at) {
       allowance.room = allowance.room.checked_sub(parts) else panic("there's room for these parts")
       allowance.kept = allowance.kept.add(parts)
     }
@@ -175,10 +200,8 @@ pub fn Ledger.post(edit self, share: Share) {
     == old (@may_serve(share.course, share.requirement)
       and share.parts.value() <= @accounts[share.course].refused.value()
       and share.parts.value() <= @standings[share.requirement].gap.value()
-      and every each in @allowances {
-        if @accounts[share.course].course.is_covered_by(each.limit) {
-          share.parts.value() <= each.room.value()
-        }
+      and every at, each in @allowances {
+        if @accounts[share.course].limits.has(at) { share.parts.value() <= each.room.value() }
       })
 
   claim if succeeds { @shares == old @shares + [share] } else { identical(self, old self) }
@@ -189,11 +212,11 @@ pub fn Ledger.post(edit self, share: Share) {
   edit standing = @standings[share.requirement]
   refused = account.refused.checked_sub(share.parts) else fail BadShare.overspent
   gap = standing.gap.checked_sub(share.parts) else fail BadShare.overfilled
-  if within_room(@allowances, account.course, share.parts) != share.parts {
+  if within_room(@allowances, account.limits, share.parts) != share.parts {
     fail BadShare.over_limit
   }
 
-  use_room(edit @allowances, account.course, share.parts)
+  use_room(edit @allowances, account.limits, share.parts)
   account.refused = refused
   account.applied = account.applied.add(share.parts)
   standing.gap = gap
@@ -208,30 +231,28 @@ pub fn Ledger.keep_as_elective(edit self, course: Size) {
   edit account = @accounts[course]
   if account.course.decision is :refused(_) { return }
 
-  parts = within_room(@allowances, account.course, account.refused)
-  use_room(edit @allowances, account.course, parts)
+  parts = within_room(@allowances, account.limits, account.refused)
+  use_room(edit @allowances, account.limits, parts)
   account.refused = account.refused.checked_sub(parts) else panic("these are some of its parts")
   account.elective = account.elective.add(parts)
 }
 
 // The position of the limit to name for a course's refused credit. Of those that cover it and have
 // no room, that's the one that allows least, or of equals the first.
-pub fn Ledger.tightest_full_limit(self, course: Course) -> Size? {
-  claim (result is not none) == @allowances.any(each => each.stops(course))
+pub fn Ledger.tightest_full_limit(self, account: Account) -> Size? {
+  claim (result is not none) == any at in 0..@allowances.size { @is_stopped_by(account, at) }
   claim if result is some(named) {
-    named < @allowances.size
-      and @allowances[named].stops(course)
-      and every at, other in @allowances {
-        least = @allowances[named].allows.value()
-        if other.stops(course) {
-          least < other.allows.value() or (least == other.allows.value() and named <= at)
-        }
+    @is_stopped_by(account, named) and every at, other in @allowances {
+      least = @allowances[named].allows.value()
+      if @is_stopped_by(account, at) {
+        least < other.allows.value() or (least == other.allows.value() and named <= at)
       }
+    }
   }
 
   var tightest: Size? = none
   for at, allowance in @allowances {
-    if not allowance.stops(course) { continue }
+    if not account.limits.has(at) or not allowance.room.is_zero() { continue }
     if tightest is some(best) and @allowances[best].allows.compare(allowance.allows) <= 0 {
       continue
     }
@@ -242,8 +263,11 @@ pub fn Ledger.tightest_full_limit(self, course: Course) -> Size? {
   tightest
 }
 
-pub fn Allowance.is_exceeded(self) -> Bool { @offered.compare(@allows) > 0 }
-
-pub fn Allowance.stops(self, course: Course) -> Bool {
-  @room.is_zero() and course.is_covered_by(@limit)
+// Whether the limit at this position covers the account, and has no room left.
+pub spec fn Ledger.is_stopped_by(self, account: Account, limit: Int) -> Bool {
+  0 <= limit < @allowances.size
+    and account.limits.has(limit)
+    and @allowances[limit].room.value() == 0
 }
+
+pub fn Allowance.is_exceeded(self) -> Bool { @offered.compare(@allows) > 0 }

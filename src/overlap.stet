@@ -1,6 +1,6 @@
 // Finds limits that overlap in a way that the matching doesn't handle. It needs any two exceeded
 // limits either to share no attempt, or to be one inside the other.
-import ./ledger { Allowance, Ledger }
+import ./ledger { Ledger }
 
 // Two limits, by their positions in the ledger.
 pub data Crossing { one: Size, other: Size }
@@ -10,15 +10,12 @@ pub fn find_crossing(books: Ledger) -> Crossing? {
   claim (result is not none) == has_crossing(books)
   claim if result is some(found) {
     found.one < found.other < books.allowances.size
-      and are_exceeded_and_cross(books, books.allowances[found.one], books.allowances[found.other])
+      and are_exceeded_and_cross(books, found.one, found.other)
   }
 
   for one, first in books.allowances {
     for other, second in books.allowances {
-      if one < other
-          and first.is_exceeded()
-          and second.is_exceeded()
-          and cross(books, first, second) {
+      if one < other and first.is_exceeded() and second.is_exceeded() and cross(books, one, other) {
         return Crossing { one, other }
       }
     }
@@ -27,31 +24,29 @@ pub fn find_crossing(books: Ledger) -> Crossing? {
   none
 }
 
-fn cross(books: Ledger, one: Allowance, other: Allowance) -> Bool {
-  covered = books.accounts.map(account => {
-    (account.course.is_covered_by(one.limit), account.course.is_covered_by(other.limit))
-  })
-
-  covered.has((true, true)) and covered.has((true, false)) and covered.has((false, true))
+fn cross(books: Ledger, one: Size, other: Size) -> Bool {
+  books.accounts.any(each => each.limits.has(one) and each.limits.has(other))
+    and books.accounts.any(each => each.limits.has(one) and not each.limits.has(other))
+    and books.accounts.any(each => each.limits.has(other) and not each.limits.has(one))
 }
 
 pub spec fn has_crossing(books: Ledger) -> Bool {
-  any one in books.allowances {
-    any other in books.allowances { are_exceeded_and_cross(books, one, other) }
+  any one in 0..books.allowances.size {
+    any other in 0..books.allowances.size { are_exceeded_and_cross(books, one, other) }
   }
 }
 
-// They share an attempt, and each covers one that the other doesn't.
-spec fn are_exceeded_and_cross(books: Ledger, one: Allowance, other: Allowance) -> Bool {
-  ledger.offered_under(books.accounts, one.limit) > one.allows.value()
-    and ledger.offered_under(books.accounts, other.limit) > other.allows.value()
-    and (any each in books.accounts {
-      each.course.is_covered_by(one.limit) and each.course.is_covered_by(other.limit)
-    })
-    and (any each in books.accounts {
-      each.course.is_covered_by(one.limit) and not each.course.is_covered_by(other.limit)
-    })
-    and any each in books.accounts {
-      each.course.is_covered_by(other.limit) and not each.course.is_covered_by(one.limit)
-    }
+// They share an attempt, and neither is inside the other.
+spec fn are_exceeded_and_cross(books: Ledger, one: Int, other: Int) -> Bool {
+  ledger.offered_under(books.accounts, one) > books.allowances[one].allows.value()
+    and ledger.offered_under(books.accounts, other) > books.allowances[other].allows.value()
+    and (any each in books.accounts { each.limits.has(one) and each.limits.has(other) })
+    and not is_inside(books, one, other)
+    and not is_inside(books, other, one)
+}
+
+spec fn is_inside(books: Ledger, inner: Int, outer: Int) -> Bool {
+  every each in books.accounts {
+    if each.limits.has(inner) { each.limits.has(outer) }
+  }
 }

@@ -209,7 +209,7 @@ fn destinations(books: Ledger, course: Size) -> List<Destination> {
     result.last() is some(last)
       and last.parts == account.refused
       and last.place is :over_limit(limit)
-      and books.tightest_full_limit(account.course) == limit
+      and books.tightest_full_limit(account) == limit
   } else {
     every each in result { each.place is not :over_limit(_) }
   }
@@ -228,7 +228,8 @@ fn destinations(books: Ledger, course: Size) -> List<Destination> {
   }
 
   if not refused.is_zero() {
-    limit = books.tightest_full_limit(admitted) else panic("an evaluation keeps all that has room")
+    limit = books.tightest_full_limit(books.accounts[course])
+      else panic("an evaluation keeps all that has room")
     places.push(Destination { place: :over_limit(limit), parts: refused })
   }
 
