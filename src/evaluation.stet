@@ -26,6 +26,21 @@ pub fn evaluate(policy: Policy, attempts: [Attempt]) -> Ledger {
   }
 
   claim if succeeds {
+    result.allowances.map(allowance => allowance.limit) == policy.limits
+  }
+
+  claim if succeeds {
+    every account in result.accounts {
+      every at, limit in policy.limits {
+        attempt = account.course.attempt
+        account.limits.has(at)
+          == (account.course.decision is :accepted(_)
+            and limit.matches(attempt.college, attempt.grade))
+      }
+    }
+  }
+
+  claim if succeeds {
     admission.are_rightly_decided(policy, result.accounts.map(account => account.course))
   }
 
@@ -37,6 +52,8 @@ pub fn evaluate(policy: Policy, attempts: [Attempt]) -> Ledger {
     )
   }
 
+  claim if succeeds { refuses_only_for_full_limits(result) }
+  claim if succeeds { not overlap.has_crossing(result) }
   claim if succeeds { leaves_no_credit_idle(result) }
   claim if succeeds { refuses_nothing_needlessly(result) }
 
@@ -54,7 +71,11 @@ pub fn evaluate(policy: Policy, attempts: [Attempt]) -> Ledger {
     policy.requirements.map(need),
     policy.limits.map(limit => limit.credits),
   )
+  spec opened = books
   for found in matches {
+    invariant books.has_inputs_of(opened)
+    invariant every account in books.accounts { account.elective.value() == 0 }
+
     parts = books.scale.parts(found.credits)
       else fail BadRouting { reason: "credit was cut finer than any amount in the input" }
     books.post(Share { course: found.offer, requirement: found.need, parts }) catch bad {
@@ -96,9 +117,36 @@ fn need(requirement: Requirement) -> Need {
 
 // Gives what room is left to the earliest term first, and within a term to the higher row.
 fn keep_electives(edit books: Ledger) {
+  proved require every account in books.accounts { account.elective.value() == 0 }
+  claim books.has_inputs_of(old books)
+  claim refuses_only_for_full_limits(books)
+
   var order = List.filled_by(books.accounts.size, at => at)
   order.sort_by(at => books.accounts[at].course.attempt.term)
-  for course in order { books.keep_as_elective(course) }
+  prove every later in 0..order.size {
+    every earlier in 0..later { is_later(books, order[later], order[earlier]) }
+  }
+
+  for done, course in order {
+    invariant books.has_inputs_of(old books)
+    invariant every waiting in done..order.size {
+      books.accounts[order[waiting]].elective.value() == 0
+    }
+
+    invariant every settled in 0..done { is_rightly_limited(books, order[settled]) }
+
+    spec before = books
+    books.keep_as_elective(course)
+    prove every settled in 0..done { is_rightly_limited(books, order[settled]) } by {
+      stays_rightly_limited(before, books, order[settled], course)
+    }
+
+    prove every at, other in books.accounts {
+      if is_later(books, at, course) { other.elective.value() == 0 }
+    }
+
+    prove is_rightly_limited(books, course)
+  }
 }
 
 // Whether some elective credit could go straight to a requirement that has a gap.
@@ -178,5 +226,41 @@ spec fn refuses_nothing_needlessly(books: Ledger) -> Bool {
             ))
       }
     }
+  }
+}
+
+// Within one term, the lower row is the later.
+spec fn is_later(books: Ledger, one: Int, other: Int) -> Bool {
+  term = books.accounts[one].course.attempt.term
+  other_term = books.accounts[other].course.attempt.term
+  term > other_term or (term == other_term and one > other)
+}
+
+// Whether the limit covers the course and is full, and gave no room to a later one as elective.
+spec fn was_filled_in_turn(books: Ledger, course: Int, limit: Int) -> Bool {
+  books.is_stopped_by(books.accounts[course], limit) and every at, other in books.accounts {
+    if is_later(books, at, course) and other.limits.has(limit) { other.elective.value() == 0 }
+  }
+}
+
+spec fn is_rightly_limited(books: Ledger, course: Int) -> Bool {
+  account = books.accounts[course]
+  if account.course.decision is :accepted(_) and account.refused.value() > 0 {
+    any limit in 0..books.allowances.size { was_filled_in_turn(books, course, limit) }
+  }
+}
+
+spec fn refuses_only_for_full_limits(books: Ledger) -> Bool {
+  every course in 0..books.accounts.size { is_rightly_limited(books, course) }
+}
+
+// A limit that stopped one course has no room to give the next.
+proof fn stays_rightly_limited(before: Ledger, after: Ledger, course: Int, next: Int) {
+  require 0 <= course < before.accounts.size, 0 <= next < before.accounts.size, course != next
+  require after.only_kept_more_of(before, next), is_rightly_limited(before, course)
+  claim is_rightly_limited(after, course)
+
+  prove every limit in 0..before.allowances.size {
+    if was_filled_in_turn(before, course, limit) { was_filled_in_turn(after, course, limit) }
   }
 }

@@ -90,11 +90,52 @@ pub spec fn kept_under(accounts: [Account], limit: Int) -> Int {
   })
 }
 
+// Whether both ledgers are for the same courses, requirements and limits.
+pub spec fn Ledger.has_inputs_of(self, other: Ledger) -> Bool {
+  @accounts.size == other.accounts.size
+    and @standings.size == other.standings.size
+    and @allowances.size == other.allowances.size
+    and (every at, each in @accounts {
+      each.course == other.accounts[at].course and each.limits == other.accounts[at].limits
+    })
+    and (every at, each in @standings { each.requirement == other.standings[at].requirement })
+    and every at, each in @allowances {
+      each.limit == other.allowances[at].limit
+        and each.allows == other.allowances[at].allows
+        and each.offered == other.allowances[at].offered
+    }
+}
+
+// Whether no other course's account has changed, and a limit that was full has given no room.
+pub spec fn Ledger.only_kept_more_of(self, before: Ledger, course: Int) -> Bool {
+  @has_inputs_of(before)
+    and (every at, each in @accounts {
+      if at != course { each == before.accounts[at] }
+    })
+    and every at, each in before.allowances {
+      if each.room.value() == 0 {
+        @allowances[at].room.value() == 0
+          and if @accounts[course].limits.has(at) {
+            @accounts[course].elective.value() == before.accounts[course].elective.value()
+          }
+      }
+    }
+}
+
 // Opens a ledger in which no credit has been kept yet, so that all of it stands as refused.
 pub fn Ledger.open(courses: [Course], requirements: [Requirement], limits: [Limit]) -> Ledger {
   claim result.accounts.map(account => account.course) == courses
   claim result.standings.map(standing => standing.requirement) == requirements
   claim result.allowances.map(allowance => allowance.limit) == limits
+  claim every account in result.accounts { account.elective.value() == 0 }
+  claim every account in result.accounts {
+    every at, limit in limits {
+      attempt = account.course.attempt
+      account.limits.has(at)
+        == (account.course.decision is :accepted(_)
+          and limit.matches(attempt.college, attempt.grade))
+    }
+  }
 
   scale = Scale.fitting(
     courses.map(course => course.credits)
@@ -131,6 +172,12 @@ fn open_account(scale: Scale, course: Course, limits: [Limit]) -> Account {
 
 // A limit goes by the attempt's own row, and not by the other names that its course has.
 fn limits_covering(course: Course, limits: [Limit]) -> List<Size> {
+  claim every at, limit in limits {
+    result.has(at)
+      == (course.decision is :accepted(_)
+        and limit.matches(course.attempt.college, course.attempt.grade))
+  }
+
   if course.decision is :refused(_) { return [] }
 
   var covering = List<Size>()
@@ -148,6 +195,10 @@ fn open_standing(scale: Scale, requirement: Requirement) -> Standing {
 }
 
 fn open_allowance(scale: Scale, accounts: [Account], limit: Limit, at: Size) -> Allowance {
+  claim result.limit == limit and scale.is_exactly(result.allows, limit.credits)
+  claim result.offered.value() == offered_under(accounts, at)
+  claim result.kept.value() == 0 and result.room == result.allows
+
   var offered = Nat.zero()
   for account in accounts {
     if account.limits.has(at) { offered = offered.add(account.converted) }
@@ -177,6 +228,13 @@ pub fn Ledger.may_serve(self, course: Size, requirement: Size) -> Bool {
 
 // The most of these parts that the limits at these positions all have room for.
 fn within_room(allowances: [Allowance], limits: [Size], parts: Nat) -> Nat {
+  claim result.value() <= parts.value()
+  claim every at, each in allowances {
+    if limits.has(at) { result.value() <= each.room.value() }
+  }
+
+  claim result == parts or any at, each in allowances { limits.has(at) and result == each.room }
+
   var most = parts
   for at, allowance in allowances {
     if limits.has(at) and allowance.room.compare(most) < 0 { most = allowance.room }
@@ -186,6 +244,16 @@ fn within_room(allowances: [Allowance], limits: [Size], parts: Nat) -> Nat {
 }
 
 fn use_room(edit allowances: List<Allowance>, limits: [Size], parts: Nat) {
+  claim allowances.size == old allowances.size and every at, each in allowances {
+    before = (old allowances)[at]
+    used = if limits.has(at) { parts.value() } else { 0 }
+    each.limit == before.limit
+      and each.allows == before.allows
+      and each.offered == before.offered
+      and each.kept.value() == before.kept.value() + used
+      and each.room.value() == before.room.value() - used
+  }
+
   for at, edit allowance in allowances {
     if limits.has(at) {
       allowance.room = allowance.room.checked_sub(parts) else panic("there's room for these parts")
@@ -227,6 +295,11 @@ pub fn Ledger.post(edit self, share: Share) {
 // Keeps as much of the rest of an accepted course's credit as its limits have room for.
 pub fn Ledger.keep_as_elective(edit self, course: Size) {
   require course < @accounts.size
+  claim @only_kept_more_of(old self, course)
+  claim if @accounts[course].course.decision is :accepted(_)
+      and @accounts[course].refused.value() > 0 {
+    any limit in 0..@allowances.size { @is_stopped_by(@accounts[course], limit) }
+  }
 
   edit account = @accounts[course]
   if account.course.decision is :refused(_) { return }

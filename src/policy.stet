@@ -68,6 +68,16 @@ pub type Limit {
 
 // Whether a row of the transcript matches every list that the limit gives.
 pub fn Limit.matches(self, college: Str, grade: Str) -> Bool {
+  spec has_college = if @colleges is some(keys) {
+    any each in keys { each == catalog_key(college) }
+  }
+
+  spec has_grade = if @grades is some(keys) {
+    any each in keys { each == grade_key(grade) }
+  }
+
+  claim result == (has_college and has_grade)
+
   if @colleges is some(listed) and not listed.has(catalog_key(college)) { return false }
   if @grades is some(listed) and not listed.has(grade_key(grade)) { return false }
   true
@@ -458,21 +468,18 @@ spec fn holds_lines(
     }
 }
 
-// A row has to be on each list that the line gives. With neither list, every row matches.
+// A list that the line leaves out is left out of the limit too.
 spec fn follows_limit_line(line: LimitLine, limit: Limit) -> Bool {
-  limit.name == line.name and limit.credits == line.credits and every college: Text {
-    every grade: Text {
-      has_college = if line.colleges is some(names) {
-        any name in names { catalog_key(name) == catalog_key(college) }
-      }
-
-      has_grade = if line.grades is some(names) {
-        any name in names { grade_key(name) == grade_key(grade) }
-      }
-
-      limit.matches(college, grade) == (has_college and has_grade)
+  limit.name == line.name
+    and limit.credits == line.credits
+    and (limit.colleges is none) == (line.colleges is none)
+    and (limit.grades is none) == (line.grades is none)
+    and (if (line.colleges, limit.colleges) is (some(names), some(keys)) {
+      keys.size == names.size and every at, name in names { keys[at] == catalog_key(name) }
+    })
+    and if (line.grades, limit.grades) is (some(names), some(keys)) {
+      keys.size == names.size and every at, name in names { keys[at] == grade_key(name) }
     }
-  }
 }
 
 spec fn has_listed_limits(file: PolicyFile, limits: [Limit]) -> Bool {

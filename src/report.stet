@@ -223,6 +223,12 @@ fn destinations(books: Ledger, course: Size) -> List<Destination> {
     Destination { place: :requirement(share.requirement), parts: share.parts }
   })
 
+  spec applied = places
+  prove every requirement in 0..books.standings.size {
+    sent_to(applied, :requirement(requirement))
+      == ledger.given_to(books.shares.filter(share => share.course == course), requirement)
+  }
+
   if not elective.is_zero() {
     places.push(Destination { place: :elective, parts: elective })
   }
@@ -231,6 +237,10 @@ fn destinations(books: Ledger, course: Size) -> List<Destination> {
     limit = books.tightest_full_limit(books.accounts[course])
       else panic("an evaluation keeps all that has room")
     places.push(Destination { place: :over_limit(limit), parts: refused })
+  }
+
+  prove every requirement in 0..books.standings.size {
+    sent_to(places, :requirement(requirement)) == sent_to(applied, :requirement(requirement))
   }
 
   places
