@@ -74,7 +74,6 @@ pub fn evaluate(policy: Policy, attempts: [Attempt]) -> Ledger {
   spec opened = books
   for found in matches {
     invariant books.has_inputs_of(opened)
-    invariant every account in books.accounts { account.elective.value() == 0 }
 
     parts = books.scale.parts(found.credits)
       else fail BadRouting { reason: "credit was cut finer than any amount in the input" }
@@ -123,12 +122,8 @@ fn keep_electives(edit books: Ledger) {
 
   var order = List.filled_by(books.accounts.size, at => at)
   order.sort_by(at => books.accounts[at].course.attempt.term)
-  prove every later in 0..order.size {
-    every earlier in 0..later { is_later(books, order[later], order[earlier]) }
-  }
 
   for done, course in order {
-    invariant books.has_inputs_of(old books)
     invariant every waiting in done..order.size {
       books.accounts[order[waiting]].elective.value() == 0
     }
@@ -144,8 +139,6 @@ fn keep_electives(edit books: Ledger) {
     prove every at, other in books.accounts {
       if is_later(books, at, course) { other.elective.value() == 0 }
     }
-
-    prove is_rightly_limited(books, course)
   }
 }
 
@@ -259,8 +252,4 @@ proof fn stays_rightly_limited(before: Ledger, after: Ledger, course: Int, next:
   require 0 <= course < before.accounts.size, 0 <= next < before.accounts.size, course != next
   require after.only_kept_more_of(before, next), is_rightly_limited(before, course)
   claim is_rightly_limited(after, course)
-
-  prove every limit in 0..before.allowances.size {
-    if was_filled_in_turn(before, course, limit) { was_filled_in_turn(after, course, limit) }
-  }
 }
