@@ -83,6 +83,11 @@ test electives_within {
   "9"     => ["1", "2", "2"]
 }
 
+test "a requirement gets a limit's room, even if that's finer than any other amount" {
+  expect matches(policy_limited_by(`{"name": "All", "credits": "1/7"}`), [english])
+    == ["ENGL 111 gives 1/7 to Humanities"]
+}
+
 fn giving(credits: Str, need: Size) -> Match {
   Match { offer: 0, need, credits: Fraction.read(credits) else panic("that's a number") }
 }

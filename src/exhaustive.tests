@@ -2,7 +2,7 @@
 // model counts in a world's parts of a credit, and uses none of the program's code.
 import random
 import ./verdict { judge }
-import ./worlds { Class, Goal, World, enrolled, one_of }
+import ./worlds { Cap, Class, Goal, World, enrolled, one_of }
 
 fn small_world(edit rng: random.Rng) -> World {
   var goals = List<Goal>(), classes = List<Class>()
@@ -323,7 +323,11 @@ test "nor where each course fits many requirements, and the answer takes seconds
 
 // Each course is its credits, the goals that it fits, and whether it may be split.
 fn matched(needs: [Int], courses: [(Int, List<Int>, Bool)]) -> List<Text> {
-  actual(World {
+  actual(world_of(needs, courses))
+}
+
+fn world_of(needs: [Int], courses: [(Int, List<Int>, Bool)]) -> World {
+  World {
     parts_per_credit: 1,
     repeats: :first,
     goals: needs.map(parts => Goal { parts, waivable: 0 }),
@@ -336,7 +340,7 @@ fn matched(needs: [Int], courses: [(Int, List<Int>, Bool)]) -> List<Text> {
       parts: courses[class].0,
       grade: "A",
     }),
-  })
+  }
 }
 
 // The drawn worlds hardly ever reach these two.
@@ -348,4 +352,34 @@ test "the search goes back on giving a requirement a whole course" {
 test "the search has all the credit of two alike courses that may be split" {
   expect matched([2, 3], [(1, [0, 1], true), (3, [0, 1], false), (1, [0, 1], true)])
     == ["2 met", "3 met"]
+}
+
+// Gives the courses these grades, and caps the credit that has each list of grades.
+fn expect_best(take world: World, grades: [Str], caps: [(Int, List<Text>)], totals: [Int]) {
+  var capped = world
+  for at, edit row in capped.rows { row.grade = grades[at] }
+  capped.caps = caps.map(((parts, listed)) => Cap { parts, colleges: [], grades: listed })
+  expect best_within_caps(capped) == totals
+  expect actual(capped) == expected(capped, totals)
+}
+
+// Nor do they often reach these four.
+test "a trade of room within one limit can't pass a limit inside it" {
+  world = world_of([3, 3], [(4, [0], true), (7, [0, 1], true), (7, [0], false)])
+  expect_best(world, ["B+", "A", "B"], [(3, ["A", "B+"]), (2, ["A"])], [3, 2])
+}
+
+test "if two limits are full, room has to come from the inner one" {
+  world = world_of([7, 5], [(6, [0, 1], false), (5, [1], true), (6, [0], false)])
+  expect_best(world, ["B+", "B", "A"], [(6, ["A", "B+"]), (4, ["A"])], [6, 5])
+}
+
+test "the search spares a limit by using credit that may be split" {
+  world = world_of([1, 5], [(5, [0, 1], false), (4, [0, 1], true)])
+  expect_best(world, ["A", "B"], [(2, ["A"])], [1, 5])
+}
+
+test "the search can cut short a course under either of two limits" {
+  world = world_of([1, 3], [(3, [1], false), (7, [0, 1], false), (5, [0, 1], false)])
+  expect_best(world, ["B", "A", "B"], [(2, ["A"]), (2, ["B"])], [1, 3])
 }
