@@ -30,7 +30,7 @@ None.
 - An unlisted elective counts once.
 - When there isn't credit for all, the requirement that's listed first wins, even at the cost of two later ones.
 - A waiver frees credit only if that satisfies another requirement, and never just to bring one closer.
-- Each requirement has its own limit on waivers, with no limit in all.
+- Each requirement has its own limit on waivers, with no limit on waivers in all.
 - The search never gives up, and never settles for less than the best.
 - A requirement never gets more than it needs. The rest of a course that can't be split is elective, if its limits have room.
 - Where several matchings are equally good, terms don't choose among them. So which course a limit refuses can depend on the one that's found, but how much is kept in all can't.

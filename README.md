@@ -45,6 +45,7 @@ The **policy** is JSON.
 | `may_split` | Whether one course's credit may be divided among requirements. An equivalent can have its own | `false` |
 | `max_waiver` | The largest gap that's waived in each requirement. A requirement can have its own | `0` |
 | `repeats` | Which attempt at a repeated course counts: `"best_grade"`, `"first"` or `"latest"` | `"best_grade"` |
+| `limits` | Caps on how much credit transfers, as under [Limits](#limits) | `[]` |
 
 An equivalent can also say how many `times` it may count (1 by default), and list under `same_as` the other names of the same course, such as at another college. Taking one of those is a repeat. A retake without an accepted grade never cancels an earlier pass, even under `"latest"`.
 
@@ -56,7 +57,7 @@ A *dash* is any of Unicode's dash punctuation, which includes the plain hyphen, 
 - In a college's name or a course's code, marks are ignored. `St. Mary's` is `St Marys`, and `MATH-151` is `MATH 151`. One with nothing to see but marks is blank, and stops the run.
 - The exception is marks between two digits. They keep the digits apart, and any run of them is the same as any other. `6.01`, `6-01` and `6 - 01` are one course, `60.1` is another, and `601` is a third. A space alone isn't a mark, so `6 01` is `601`.
 - In a grade, every dash is the same as a hyphen, and no mark is ignored. `B−` is `B-`, and never `B`.
-- In a calendar or a requirement, marks count like any other character.
+- In a calendar, a requirement or a limit's name, marks count like any other character.
 
 **Any other difference in spelling makes another course,** unless `same_as` joins them. So `MATH& 141` isn't `MATH 141`, and `Saint Mary's` isn't `St. Mary's`. A repeat under such a spelling counts again if unlisted courses are electives.
 
@@ -70,12 +71,47 @@ Python's `fractions` module routes the credit, and moves earlier matches when th
 3. Make the waivers small.
 4. Make the shortfalls small.
 
-Credit that's left over is elective. With splitting allowed, 600 courses take a few seconds. Keeping courses whole takes a search, which has no time limit and never settles for less than the best. A transcript of up to 60 courses usually takes a few seconds at most, though a rare one takes a minute or more. A hundred courses that each fit six requirements can take too long to wait for.
+Credit that's left over is elective, as far as any limits allow. With splitting allowed, 600 courses take a few seconds. Keeping courses whole takes a search, which has no time limit and never settles for less than the best. A transcript of up to 60 courses usually takes a few seconds at most, though a rare one takes a minute or more. A hundred courses that each fit six requirements can take too long to wait for.
+
+## Limits
+A policy can cap what transfers.
+
+    "limits": [
+      {"name": "All transfer", "credits": 90},
+      {"name": "Two-year colleges", "credits": 64, "colleges": ["Cascade"]},
+      {"name": "Pass/fail", "credits": 12, "grades": ["P"]}
+    ]
+
+Each limit needs a `name`, and `credits`, which is converted credit and may be 0. It *covers* each accepted attempt whose own row matches every list that the limit gives, or all of them if it gives none. Two limits with one name, an empty list, or a grade that isn't accepted stops the run.
+
+*Kept* credit is applied or elective, and the attempts that a limit covers keep at most its `credits` in all.
+
+1. Repeats are decided first, without regard to limits. Refused credit and waivers use no room.
+2. Requirements come next. They get the best matching that fits within all the limits, whenever the courses were taken.
+3. Then each attempt keeps as much of the rest, as elective, as its limits have room for. The earliest term goes first, and within a term the higher row.
+4. The rest is refused. That can be part of a course, even of one that can't be split.
+
+Say that only 8 credits transfer in all, and Writing needs 3. ENGL 111 was taken last, but it comes first since Writing needs it.
+
+    Courses
+      Course            Term     Grade  Earned     Converted     Where it went
+      Cascade ENGL 111  2025-04  B      5 quarter  3 1/3 (3.33)  3 to Writing; 1/3 refused: over the limit for All transfer
+      Cascade GEOG 100  2025-01  A      5 quarter  3 1/3 (3.33)  2 1/3 elective; 1 refused: over the limit for All transfer
+      Cascade WELD 100  2025-01  A      3 quarter  2             2 refused: over the limit for All transfer
+      Cascade ART 100   2024-09  C      4 quarter  2 2/3 (2.67)  2 2/3 elective
+
+    Limits
+      Limit         Allows  Offered         Kept  Room left
+      All transfer  8       11 1/3 (11.33)  8     0
+
+`Offered` is all the credit of the attempts that a limit covers. If several limits cover a course and end with no room, the report names the one that allows least, or of equals the first. What they refuse counts under Refused in the totals, and plays no part in the notes on rounding. With three limits, a transcript of up to 60 courses still usually takes a few seconds at most.
+
+**Two exceeded limits that cross aren't handled.** A limit is *exceeded* if it's offered more than it allows. Two limits *cross* if they share an attempt, and each covers one that the other doesn't. Then the run stops with exit 2, and names both. With the three above, that takes a student who is over both 64 and 12, with a P from Cascade, a P from elsewhere and a letter grade from Cascade. No other overlap stops the run.
 
 ## What's proved
 These hold for every report that's printed, whatever the Python answers. None of them says that a report is printed, so that's tested. They all take it as given that the files were read correctly, and which names and grades are the same.
 
-**The policy.** The ratios, grades, requirements, waiver limits and equivalents that are used are those that the policy lists, with a line's own `max_waiver` or `may_split` ahead of the general one.
+**The policy.** The ratios, grades, requirements, waiver limits, equivalents and limits on credit that are used are those that the policy lists, with a line's own `max_waiver` or `may_split` ahead of the general one.
 
 **Which credit counts.**
 - Every attempt on the transcript has one account. Its credit is exactly what was earned times its calendar's ratio.
@@ -86,15 +122,22 @@ These hold for every report that's printed, whatever the Python answers. None of
 **Where it goes.**
 - A course's converted credit exactly equals what's applied, elective and refused.
 - No credit is spent twice: the shares add up to what each course gave and what each requirement got.
-- Refused credit goes nowhere. Accepted credit goes only to its equivalent's requirements, and to just one of them if it may not be split.
+- A refused attempt's credit goes nowhere. Accepted credit goes only to its equivalent's requirements, and to just one of them if it may not be split.
 - A requirement is met exactly when its gap is zero, and waived exactly when it has a gap that's within its limit. None is satisfied with no credit at all.
+
+**Limits.**
+- A limit covers exactly the accepted attempts whose own rows match its lists, and they never keep more than it allows.
+- An accepted attempt only loses credit if a limit that covers it has no room left, and gave none of its room to a later attempt as elective.
+- No report is printed if two exceeded limits cross.
 
 **The report.** These proofs stop at the rows and cells of its tables. Writing out an amount or a course's list of destinations, and laying the tables out as text, are only tested.
 - Each requirement has one row, under Satisfied or Remaining as its exact gap decides, with what it needs, what it got and any gap. So every waiver is shown.
 - Each attempt has one row, though the term, grade and earned credit that it shows are only tested. Its destinations are the ones that got its credit, and add up to exactly its converted credit. The totals are the sums over all attempts.
+- What a limit refused is a course's last destination. It names the full limit that covers the course and allows least, or of equals the first.
+- Each limit has one row, with what it allows, what it was offered, what was kept and the room that's left. With no limits, there's no such table.
 - Rounding goes to the nearest, with halves going up. Rounding is only found to hide a gap if there is one, or to invent one if there isn't.
 
-**Checked on every run:** no elective credit could go straight to a requirement that has a gap.
+**Checked on every run:** no elective credit could go straight to a requirement that has a gap. Nor could credit that a limit refused, in place of elective credit.
 
 **Only tested:**
 - That the Python gives an answer, and that it's the best one. The drawn transcripts have repeats, refused courses and mixed fractions.
@@ -102,6 +145,9 @@ These hold for every report that's printed, whatever the Python answers. None of
   - So are ones of 20 to 40 courses and a dozen requirements, where each course fits up to three requirements that are neighbors in a hidden order.
   - At that size, where courses fit any three, it's only tested that every requirement is met when that's possible.
   - Ones of 20 to 30 whole courses, which each fit many of six to nine requirements, are compared with a model too, and each has to finish within a minute.
+  - With up to three limits, small ones are compared with a model that tries every way of giving any part of each course. So it's tested, and not proved, that a limit never leaves a requirement short when keeping other credit would satisfy it.
+  - With three limits and up to 60 courses, it's only tested that every requirement is met, within a minute, when there's just enough room.
+- That no overlap stops the run unless two exceeded limits cross.
 - Decoding the two files, and refusing a policy that contradicts itself.
 - Which names and grades are the same. Drawn spellings of a course have to count as one course, and different names have to stay apart. Grades are tried with all of Unicode's dashes, other punctuation and symbols.
 - The report's text. Every cell of drawn reports is read back, and compared with one that's worked out separately.
