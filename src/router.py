@@ -18,11 +18,12 @@ def to_stet(amount: Fraction) -> stet.Fraction:
 def route(offers: list[stet.Offer], needs: list[stet.Need], limits: list[stet.Fraction]) -> list[stet.Match]:
     covered = Counter(number for offer in offers for number in offer.limits)
 
-    def innermost_first(numbers):
-        return tuple(Limit(number, from_stet(limits[number])) for number in sorted(numbers, key=covered.get))
+    def limits_of(offer):
+        innermost_first = sorted(offer.limits, key=covered.get)
+        return tuple(Limit(number, from_stet(limits[number])) for number in innermost_first)
 
     courses = [
-        Course(number, from_stet(offer.credits), frozenset(offer.toward), offer.may_split, innermost_first(offer.limits))
+        Course(number, from_stet(offer.credits), frozenset(offer.toward), offer.may_split, limits_of(offer))
         for number, offer in enumerate(offers)
     ]
     requirements = [Requirement(from_stet(need.credits), from_stet(need.max_waiver)) for need in needs]

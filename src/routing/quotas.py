@@ -107,7 +107,8 @@ def find_quotas(courses, targets):
     """Returns how many whole courses to use, by (credits, limits) and then requirement, or None if nothing will do."""
     # From here on, credit is counted in whole parts.
     limits = sorted({limit for course in courses for limit in course.limits})
-    scale = lcm(*(amount.denominator for amount in [*(each.credits for each in [*courses, *limits]), *targets.values()]))
+    amounts = [each.credits for each in [*courses, *limits]] + list(targets.values())
+    scale = lcm(*(amount.denominator for amount in amounts))
     stocks, menus = take_stock(courses, limits, targets, scale)
 
     # One mix serves the whole search, since it takes few steps to go from one set of ranges to the next.
