@@ -1,12 +1,12 @@
 # Notes
 
 ## Open questions about the spec
-None.
+- Should a petition follow a course to its retake? Today it doesn't. Repeats are decided without regard to what a petition names, so if the row that has it is refused as a repeat, the attempt that counts needs a petition of its own.
 
 ## Rules that must always hold
 1. All of a course's converted credit is accounted for, exactly, as applied, elective or refused.
 2. No credit is spent twice.
-3. Credit goes only where the policy approves, refused credit goes nowhere, and a course that can't be split serves one requirement.
+3. Credit goes only to a requirement that the policy lists for its course, or that its own row's petition names. Refused credit goes nowhere, and a course that can't be split serves one requirement.
 4. A repeated course counts only as often as the policy permits.
 5. A requirement is judged on exact credit, never on a rounded figure.
 6. A gap is waived only within the policy's limit, and every waiver is shown.
@@ -16,6 +16,7 @@ None.
 10. No limit on transfer credit is ever passed, by however small a fraction.
 11. Credit is refused for a limit only if that limit covers it and has no room left.
 12. A limit never leaves a requirement short when keeping other accepted credit instead would satisfy it, and cost none that's listed before it.
+13. The report marks as by petition all credit that goes to a requirement which the policy doesn't list for its course, and no other.
 
 ## Other rules
 - Colleges, courses, calendars, grades, requirements and limits are compared without regard to case, spaces or characters that can't be seen, such as a soft hyphen. A name that has nothing else is blank. A policy that lists one twice is refused, unless it's a course within one equivalent, or a college or a grade within one limit. So is a policy with an unknown field.
@@ -27,7 +28,9 @@ None.
 - Of two attempts with equal grades, the later counts. Within one term, the lower row is the later.
 - A retake without an accepted grade never cancels an earlier pass, even under `"latest"`.
 - Credit plays no part in choosing which repeat counts. An A for 2 credits beats a B for 3, even if that leaves a requirement short. Nor do limits: the attempt that counts may be one that a limit refuses, and no other takes its place.
-- An unlisted elective counts once.
+- An unlisted course counts once, as an elective or by petition, even if its attempts petition for different requirements. Where unlisted courses are refused, an attempt with no petition is refused for that, and never pushes out one that has a petition.
+- A petition with nothing to see in it is blank. One that's only a dash isn't, so it stops the run.
+- Limits cover a row that's accepted by petition, like any other.
 - When there isn't credit for all, the requirement that's listed first wins, even at the cost of two later ones.
 - A waiver frees credit only if that satisfies another requirement, and never just to bring one closer.
 - Each requirement has its own limit on waivers, with no limit on waivers in all.
@@ -36,6 +39,6 @@ None.
 - Where several matchings are equally good, terms don't choose among them. So which course a limit refuses can depend on the one that's found, but how much is kept in all can't.
 - A limit may name a college that's in no equivalent and on no row. It then covers nothing from that college.
 - If several pairs of exceeded limits cross, the message names the first pair in the policy's order.
-- Extra columns in a transcript are ignored.
+- Extra columns in a transcript are ignored. Headings are matched exactly, so `Petition` is an extra column.
 - A decimal is rounded half up to two places, and is only shown beside the exact amount. The notes on rounding try two places, then one, then whole credits, and show the first that misleads. They look at the gap before any waiver.
 - In those notes, each course is rounded by what it didn't give to other requirements, so a split course is rounded in pieces, and elective credit that could have served counts too. What a limit refused is left out. A requirement with no credit gets no note.
