@@ -13,10 +13,11 @@ pub table Refusal | reason: Str {
 
 pub type Decision = accepted(Equivalent) | refused(Refusal)
 
-// An attempt, with its converted credit.
-pub data Course { attempt: Attempt, credits: Fraction, decision: Decision }
+// An attempt, with its converted credit. Its petition is a position in the policy's requirements.
+pub data Course { attempt: Attempt, credits: Fraction, petition: Size?, decision: Decision }
 
 pub data UnknownCalendar { attempt: Attempt }
+pub data UnknownPetition { attempt: Attempt }
 
 // Whether the course's credit is exactly the attempt's, times its calendar's ratio.
 pub spec fn is_converted(policy: Policy, course: Course) -> Bool {
@@ -146,7 +147,11 @@ fn limit_repeats(alone: [Decision], order: [Int]) -> List<Decision> {
 
 // Returns a Course for each attempt, in the same order.
 pub fn admit(policy: Policy, attempts: [Attempt]) -> List<Course> {
-  claim fails == attempts.any(attempt => policy.ratio(attempt.calendar) is none)
+  claim fails == any attempt in attempts {
+    policy.ratio(attempt.calendar) is none
+      or (attempt.has_petition() and policy.find_requirement(attempt.petition) is none)
+  }
+
   claim if succeeds {
     result.size == attempts.size and every at, course in result {
       course.attempt == attempts[at] and is_converted(policy, course)
@@ -170,7 +175,11 @@ pub fn admit(policy: Policy, attempts: [Attempt]) -> List<Course> {
     }
 
     ratio = policy.ratio(attempt.calendar) else fail UnknownCalendar { attempt }
-    courses.push(Course { attempt, credits: attempt.credits.times(ratio), decision: decisions[at] })
+    petition = policy.find_requirement(attempt.petition)
+    if petition is none and attempt.has_petition() { fail UnknownPetition { attempt } }
+
+    credits = attempt.credits.times(ratio)
+    courses.push(Course { attempt, credits, petition, decision: decisions[at] })
   }
 
   prove courses.map(course => course.decision) == decisions

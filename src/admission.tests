@@ -1,5 +1,5 @@
 import random
-import ./samples { policy_text, policy_with, transcript_of }
+import ./samples { policy_text, policy_with, transcript_of, transcript_with_petitions }
 import ./spellings { respelled }
 import ./transcript
 import ./worlds { one_of }
@@ -125,4 +125,22 @@ test "however both files spell a course, it counts just as often as it may" (see
   }
 
   expect outcomes(lenient, rows.map(row => row[..])) == expected
+}
+
+// The position of the requirement that a petition names, on a row that has this grade.
+fn petition_of(cell: Str, grade: Str) -> Size? {
+  text = transcript_with_petitions(["Cascade,WELD 100,2025-01,quarter,3,{grade},{cell}"])
+  admit(Policy.read(policy_text()), transcript.read(text))[0].petition
+}
+
+test "a petition is compared as a requirement's name is, even on a row that's refused" {
+  grade = each("A", "F")
+  for cell in ["Lab science", " LABSCIENCE ", "lab\u{a0}sci\u{ad}ence"] {
+    expect petition_of(cell, grade) == 3
+  }
+
+  for cell in ["", " ", "\u{a0}\u{200b}"] { expect petition_of(cell, grade) is none }
+  for cell in ["Lab-science", "Lab", "-", "Writing; Arts"] {
+    expect petition_of(cell, grade) fails UnknownPetition { .. }
+  }
 }

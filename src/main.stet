@@ -69,6 +69,9 @@ fn run(options: Options) {
       admission.UnknownCalendar(unknown) => bad_input(
         "{unknown.attempt.title()}: the policy has no ratio for the calendar \"{unknown.attempt.calendar}\""
       )
+      admission.UnknownPetition(unknown) => bad_input(
+        "{unknown.attempt.title()}: the petition names \"{unknown.attempt.petition}\", which isn't a requirement"
+      )
       evaluation.CrossedLimits(crossed) => bad_input(
         "the limits \"{crossed.one}\" and \"{crossed.other}\" are both exceeded, and cover some but not all of each other's courses, which isn't handled"
       )

@@ -1,7 +1,9 @@
 // These tests run the real main, and the real Python, on a simulated machine.
 import server/scenarios { CommandResult, run_command, start_command, write_file }
 import ./router { Router }
-import ./samples { policy_limited_by, policy_text, policy_with, transcript_of }
+import ./samples {
+  policy_limited_by, policy_text, policy_with, transcript_of, transcript_with_petitions,
+}
 
 const example_transcript: [u8] = embed "../examples/transcript.csv"
 const example_report: [u8] = embed "../examples/report.txt"
@@ -597,4 +599,36 @@ test "credit from outside a limit frees room in it for a later requirement" with
       Converted     Applied       Elective  Refused
       9 1/3 (9.33)  5 2/3 (5.67)  0         3 2/3 (3.67)
     """)
+}
+
+fn run_with_petitions(rules: Str, rows: [Str], expected: CommandResult) {
+  scenarios.run(main, autostart: false, () => {
+    write_file("policy", rules)
+    write_file("transcript", transcript_with_petitions(rows))
+    expect run_command("policy transcript") == expected
+  })
+}
+
+const writing_rules = """
+  "requirements": [\{"name": "Writing", "credits": 3}],
+  "equivalents": [\{"college": "Cascade", "course": "ENGL 111", "toward": ["Writing"]}]
+  """
+
+test "a petition for no requirement stops the run, even on a refused row" with scenarios {
+  rows: List<Str> = [
+    "Cascade,ENGL 111,2024-09,quarter,5,B,",
+    "Cascade,JOUR 110,2025-01,quarter,5,F,Composition",
+  ]
+  run_with_petitions(rules_with(writing_rules), rows, CommandResult {
+    exit_code: 2,
+    stderr: "credit-matcher: Cascade JOUR 110: the petition names \"Composition\", which isn't a requirement\n",
+  })
+}
+
+test "a column of blank petitions leaves the report as it is" with scenarios {
+  blank = each("", " ", "\u{a0}\u{200b}")
+  rows = example_transcript.utf8_lossy().lines()[1..].map(row => "{row},{blank}")
+  run_with_petitions(policy_text(), rows.map(row => row[..]), CommandResult {
+    stdout: example_report.utf8_lossy(),
+  })
 }

@@ -149,6 +149,7 @@ pub type Policy {
   pub readonly limits: List<Limit>,
   ratios: Map<Text, Fraction>,
   grade_ranks: Map<Text, Size>,
+  requirement_positions: Map<Text, Size>,
   equivalents: Map<CourseKey, Equivalent>,
   unlisted_courses: Unlisted,
 }
@@ -202,6 +203,7 @@ fn Policy.of(file: PolicyFile) -> Policy {
     repeats: file.repeats,
     ratios,
     grade_ranks: positions_by_key("grade", file.accepted_grades, grade_key),
+    requirement_positions: positions,
     equivalents: read_equivalents(file, positions),
     unlisted_courses: file.unlisted_courses,
     limits: read_limits(file),
@@ -374,6 +376,9 @@ pub fn Policy.ratio(self, calendar: Str) -> Fraction? { @ratios.get(key(calendar
 
 // The grade's place among the accepted ones, where 0 is the best. It's none if it isn't accepted.
 pub fn Policy.grade_rank(self, grade: Str) -> Size? { @grade_ranks.get(grade_key(grade)) }
+
+// The position of the requirement that has this name, if there is one.
+pub fn Policy.find_requirement(self, name: Str) -> Size? { @requirement_positions.get(key(name)) }
 
 // Returns none if the course doesn't transfer.
 pub fn Policy.equivalent(self, course: CourseKey) -> Equivalent? {

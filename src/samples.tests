@@ -25,6 +25,11 @@ pub fn transcript_of(rows: [Str]) -> Text {
   "college,course,term,calendar,credits,grade\n{rows.join("\n")}"
 }
 
+// The same, where each row has a last cell for a petition.
+pub fn transcript_with_petitions(rows: [Str]) -> Text {
+  "college,course,term,calendar,credits,grade,petition\n{rows.join("\n")}"
+}
+
 // A ledger for these rows of a transcript, with nothing kept yet.
 pub fn opened(policy: Str, rows: [Str]) -> Ledger {
   rules = Policy.read(policy)
