@@ -16,6 +16,12 @@ pub type Decision = accepted(Equivalent) | refused(Refusal)
 // An attempt, with its converted credit. Its petition is a position in the policy's requirements.
 pub data Course { attempt: Attempt, credits: Fraction, petition: Size?, decision: Decision }
 
+// Whether the course is accepted, and its equivalent or its petition names this requirement.
+pub fn Course.is_approved_for(self, requirement: Size) -> Bool {
+  @decision is :accepted(equivalent)
+    and (equivalent.toward.has(requirement) or @petition == requirement)
+}
+
 pub data UnknownCalendar { attempt: Attempt }
 pub data UnknownPetition { attempt: Attempt }
 

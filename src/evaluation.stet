@@ -99,14 +99,17 @@ pub fn evaluate(policy: Policy, attempts: [Attempt]) -> Ledger {
 // Leaves out the limits that aren't exceeded. No matching can pass those, and they may cross.
 fn offer(account: Account, allowances: [Allowance]) -> Offer {
   course = account.course
-  match course.decision {
-    :accepted(equivalent) => Offer {
-      credits: course.credits,
-      toward: equivalent.toward,
-      may_split: equivalent.may_split,
-      limits: account.limits.filter(at => allowances[at].is_exceeded()),
-    }
-    :refused(_) => Offer { credits: course.credits, toward: [], may_split: false, limits: [] }
+  :accepted(equivalent) = course.decision
+    else return Offer { credits: course.credits, toward: [], may_split: false, limits: [] }
+
+  var toward = copy equivalent.toward
+  if course.petition is some(requirement) { toward.push_unique(requirement) }
+
+  Offer {
+    credits: course.credits,
+    toward,
+    may_split: equivalent.may_split,
+    limits: account.limits.filter(at => allowances[at].is_exceeded()),
   }
 }
 
@@ -191,7 +194,7 @@ spec fn leaves_no_credit_idle(books: Ledger) -> Bool {
       if account.elective.value() > 0
           and standing.gap.value() > 0
           and account.course.decision is :accepted(equivalent)
-          and equivalent.toward.has(requirement) {
+          and (equivalent.toward.has(requirement) or account.course.petition == requirement) {
         not equivalent.may_split
           and books.shares.any(share => share.course == course and share.requirement != requirement)
       }
@@ -207,7 +210,7 @@ spec fn refuses_nothing_needlessly(books: Ledger) -> Bool {
       if account.refused.value() > 0
           and standing.gap.value() > 0
           and account.course.decision is :accepted(equivalent)
-          and equivalent.toward.has(requirement) {
+          and (equivalent.toward.has(requirement) or account.course.petition == requirement) {
         (any limit in 0..books.allowances.size {
           books.is_stopped_by(account, limit) and every other in books.accounts {
             if other.limits.has(limit) { other.elective.value() == 0 }

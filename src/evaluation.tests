@@ -1,6 +1,6 @@
 import ./fraction { Fraction }
 import ./router { Match }
-import ./samples { policy_limited_by, policy_text, transcript_of }
+import ./samples { policy_limited_by, policy_text, transcript_of, transcript_with_petitions }
 
 fn evaluated(policy: Str, rows: [Str]) -> Ledger {
   evaluate(Policy.read(policy), transcript.read(transcript_of(rows)))
@@ -119,5 +119,25 @@ test "so is one that leaves a limit's room to an elective, and refuses a course 
   policy = policy_limited_by(`{"name": "All", "credits": 1}`)
   expect evaluated(policy, ["Lakeside,PED 100,2024-01,semester,1,P", english]) fails BadRouting {
     reason: "a limit refused credit that a requirement needs, and kept electives",
+  }
+}
+
+test "so is one that uses a petition for another row, or for another requirement" {
+  attempts = transcript.read(transcript_with_petitions([
+    "Lakeside,PED 100,2025-01,semester,1,P,Writing",
+    "Lakeside,PED 100,2025-09,semester,1,P,Arts",
+  ]))
+  Router.route.answer_next([giving("1", each(0, 4))])
+  expect evaluate(Policy.read(policy_text()), attempts) fails BadRouting {
+    reason: "credit was sent where the policy doesn't allow it",
+  }
+}
+
+test "so is one that leaves credit elective when its petition is needed" {
+  attempts =
+    transcript.read(transcript_with_petitions(["Lakeside,PED 100,2025-01,semester,1,P,Arts"]))
+  Router.route.answer_next([])
+  expect evaluate(Policy.read(policy_text()), attempts) fails BadRouting {
+    reason: "credit was left elective that a requirement needs",
   }
 }

@@ -56,12 +56,14 @@ pub type Ledger {
     standing.applied.value() == given_to(@shares, at)
       and standing.applied.value() + standing.gap.value() == standing.required.value()
   }
-  // **Approved.** Credit goes only from an accepted course to a requirement that it counts toward.
+  // **Approved.** Credit goes only from an accepted course, to a requirement that its equivalent
+  // lists or its own petition names.
   claim every share in @shares {
     share.course < @accounts.size
       and share.requirement < @standings.size
       and @accounts[share.course].course.decision is :accepted(equivalent)
-      and equivalent.toward.has(share.requirement)
+      and (equivalent.toward.has(share.requirement)
+        or @accounts[share.course].course.petition == share.requirement)
   }
   // **Kept whole.** A course that may not be split serves one requirement at most.
   claim every one in @shares {
@@ -215,12 +217,14 @@ pub table BadShare | reason: Str {
   over_limit       | "more credit was applied than a limit allows"
 }
 
-// Whether the policy lets this course give credit to this requirement, given where its other
-// credit has gone.
+// Whether the policy or a petition lets this course give credit to this requirement, given where
+// its other credit has gone.
 pub fn Ledger.may_serve(self, course: Size, requirement: Size) -> Bool {
   account = @accounts.get(course) else return false
   :accepted(equivalent) = account.course.decision else return false
-  if requirement >= @standings.size or not equivalent.toward.has(requirement) { return false }
+  if requirement >= @standings.size or not account.course.is_approved_for(requirement) {
+    return false
+  }
 
   equivalent.may_split
     or @shares.all(share => share.course != course or share.requirement == requirement)

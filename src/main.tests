@@ -632,3 +632,78 @@ test "a column of blank petitions leaves the report as it is" with scenarios {
     stdout: example_report.utf8_lossy(),
   })
 }
+
+fn expect_petitioned_report(rules: Str, rows: [Str], text: Str) {
+  run_with_petitions(rules, rows, CommandResult { stdout: "{text}\n" })
+}
+
+test "credit is marked as by petition only if the equivalent doesn't allow it" with scenarios {
+  rules = rules_with("""
+    "requirements": [
+      \{"name": "Humanities", "credits": 3},
+      \{"name": "Writing", "credits": 3},
+      \{"name": "Lab science", "credits": 4}
+    ],
+    "equivalents": [
+      \{"college": "Cascade", "course": "ENGL 111", "toward": ["Humanities", "Writing"]},
+      \{"college": "Cascade", "course": "HIST 120", "toward": []},
+      \{"college": "Cascade", "course": "CHEM 161", "toward": ["Lab science"]}
+    ]
+    """)
+  rows: List<Str> = [
+    "Cascade,ENGL 111,2024-09,quarter,4.5,A,",
+    "Cascade,HIST 120,2025-01,quarter,5,B, humanities ",
+    "Cascade,CHEM 161,2025-01,quarter,6,C,LAB SCIENCE",
+  ]
+  expect_petitioned_report(rules, rows, """
+    Satisfied
+      Requirement  Needs  Applied  Waived
+      Humanities   3      3
+      Writing      3      3
+      Lab science  4      4
+
+    Remaining
+      none
+
+    Where rounding each course would mislead
+      none
+
+    Courses
+      Course            Term     Grade  Earned         Converted     Where it went
+      Cascade ENGL 111  2024-09  A      4 1/2 quarter  3             3 to Writing
+      Cascade HIST 120  2025-01  B      5 quarter      3 1/3 (3.33)  3 to Humanities (by petition); 1/3 elective
+      Cascade CHEM 161  2025-01  C      6 quarter      4             4 to Lab science
+
+    Totals
+      Converted       Applied  Elective    Refused
+      10 1/3 (10.33)  10       1/3 (0.33)  0
+    """)
+}
+
+test "a petition permits, and leaves no mark if it isn't used" with scenarios {
+  rules = rules_with("""
+    "requirements": [\{"name": "Humanities", "credits": 3}, \{"name": "Arts", "credits": 3}],
+    "equivalents": [\{"college": "Cascade", "course": "PHIL 101", "toward": ["Humanities"]}]
+    """)
+  rows: List<Str> = ["Cascade,PHIL 101,2024-09,quarter,5,B,Arts"]
+  expect_petitioned_report(rules, rows, """
+    Satisfied
+      Requirement  Needs  Applied  Waived
+      Humanities   3      3
+
+    Remaining
+      Requirement  Needs  Applied  Short by
+      Arts         3      0        3
+
+    Where rounding each course would mislead
+      none
+
+    Courses
+      Course            Term     Grade  Earned     Converted     Where it went
+      Cascade PHIL 101  2024-09  B      5 quarter  3 1/3 (3.33)  3 to Humanities; 1/3 elective
+
+    Totals
+      Converted     Applied  Elective    Refused
+      3 1/3 (3.33)  3        1/3 (0.33)  0
+    """)
+}

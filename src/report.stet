@@ -181,7 +181,7 @@ fn course_rows(books: Ledger) -> List<List<Text>> {
 // A requirement or a limit is named by its position in the ledger.
 type Place = requirement(Size) | elective | refused(Refusal) | over_limit(Size)
 
-data Destination { place: Place, parts: Nat }
+data Destination { place: Place, parts: Nat, is_by_petition: Bool = false }
 
 fn destinations(books: Ledger, course: Size) -> List<Destination> {
   require course < books.accounts.size
@@ -215,12 +215,17 @@ fn destinations(books: Ledger, course: Size) -> List<Destination> {
   }
 
   Account { course: admitted, elective, refused, .. } = books.accounts[course]
-  if admitted.decision is :refused(refusal) {
-    return [Destination { place: :refused(refusal), parts: refused }]
+  listed = match admitted.decision {
+    :accepted(equivalent) => equivalent.toward
+    :refused(refusal) => return [Destination { place: :refused(refusal), parts: refused }]
   }
 
   var places = books.shares.filter(share => share.course == course).map(share => {
-    Destination { place: :requirement(share.requirement), parts: share.parts }
+    Destination {
+      place: :requirement(share.requirement),
+      parts: share.parts,
+      is_by_petition: not listed.has(share.requirement),
+    }
   })
 
   spec applied = places
@@ -250,8 +255,9 @@ fn where_it_went(books: Ledger, course: Size) -> Text {
   destinations(books, course)
     .map(destination => {
       amount = exact(books, destination.parts)
+      mark = if destination.is_by_petition { " (by petition)" } else { "" }
       match destination.place {
-        :requirement(at) => "{amount} to {books.standings[at].requirement.name}"
+        :requirement(at) => "{amount} to {books.standings[at].requirement.name}{mark}"
         :elective => "{amount} elective"
         :refused(refusal) => "refused: {refusal.reason}"
         :over_limit(at) => "{amount} refused: over the limit for {books.allowances[at].limit.name}"
