@@ -38,8 +38,9 @@ fn decide_alone(policy: Policy, attempt: Attempt) -> Decision {
   if attempt.credits.is_zero() { return :refused(:no_credit) }
   if policy.grade_rank(attempt.grade) is none { return :refused(:grade) }
 
-  equivalent = policy.equivalent(CourseKey.of(attempt.college, attempt.course))
-    else return :refused(:no_equivalent)
+  course = CourseKey.of(attempt.college, attempt.course)
+  equivalent =
+    policy.equivalent(course, attempt.has_petition()) else return :refused(:no_equivalent)
   :accepted(equivalent)
 }
 
@@ -192,6 +193,10 @@ pub fn admit(policy: Policy, attempts: [Attempt]) -> List<Course> {
   courses
 }
 
+pub spec fn equivalent_of(policy: Policy, attempt: Attempt) -> Equivalent? {
+  policy.equivalent(CourseKey.of(attempt.college, attempt.course), attempt.has_petition())
+}
+
 // Whether the policy gives grounds for this decision, among all those on the transcript. It's
 // worded from the rules, and mustn't call `decide_alone`, which is what it checks.
 pub spec fn has_grounds(
@@ -202,7 +207,7 @@ pub spec fn has_grounds(
 ) -> Bool {
   has_credit = attempt.credits.numerator.value() > 0
   has_passed = has_credit and policy.grade_rank(attempt.grade) is not none
-  approved = policy.equivalent(CourseKey.of(attempt.college, attempt.course))
+  approved = equivalent_of(policy, attempt)
   match decision {
     :accepted(equivalent) => has_passed
       and approved == equivalent
@@ -232,7 +237,7 @@ pub spec fn counts_preferred_attempts(
     every passed_over, attempt in attempts {
       if decision is :accepted(equivalent)
           and decisions[passed_over] == :refused(:repeat)
-          and policy.equivalent(CourseKey.of(attempt.college, attempt.course)) == equivalent {
+          and equivalent_of(policy, attempt) == equivalent {
         is_preferred(policy, attempts, counted, passed_over)
       }
     }

@@ -5,8 +5,10 @@ import ./transcript
 import ./worlds { one_of }
 
 // Each row's converted credit, or the reason that it's refused.
-fn outcomes(policy: Str, rows: [Str]) -> List<Text> {
-  admit(Policy.read(policy), transcript.read(transcript_of(rows))).map(course => {
+fn outcomes(policy: Str, rows: [Str]) -> List<Text> { outcomes_in(policy, transcript_of(rows)) }
+
+fn outcomes_in(policy: Str, text: Str) -> List<Text> {
+  admit(Policy.read(policy), transcript.read(text)).map(course => {
     match course.decision {
       :accepted(_) => "{course.credits}"
       :refused(refusal) => "{refusal.name}"
@@ -143,4 +145,24 @@ test "a petition is compared as a requirement's name is, even on a row that's re
   for cell in ["Lab-science", "Lab", "-", "Writing; Arts"] {
     expect petition_of(cell, grade) fails UnknownPetition { .. }
   }
+}
+
+// The outcomes of two attempts at a course, with these petitions. The first has the better grade.
+fn retaken(unlisted: Str, course: Str, first: Str, second: Str) -> List<Text> {
+  policy = policy_with(`"calendars"`, "\"unlisted_courses\": \"{unlisted}\", \"calendars\"")
+  outcomes_in(policy, transcript_with_petitions([
+    "Cascade,{course},2024-09,quarter,3,A,{first}",
+    "Cascade,{course},2025-01,quarter,3,B,{second}",
+  ]))
+}
+
+// A petition never makes a course count twice, and only lets in its own row.
+test retaken {
+  "refused", "MATH 151", "", "Arts"        => ["2", "repeat"]
+  "refused", "MATH 151", "Writing", "Arts" => ["2", "repeat"]
+  "refused", "WELD 100", "Writing", "Arts" => ["2", "repeat"]
+  "refused", "WELD 100", "", "Arts"        => ["no_equivalent", "2"]
+  "refused", "WELD 100", "Arts", ""        => ["2", "no_equivalent"]
+  "elective", "WELD 100", "", "Arts"       => ["2", "repeat"]
+  "elective", "WELD 100", "Arts", ""       => ["2", "repeat"]
 }

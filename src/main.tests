@@ -707,3 +707,152 @@ test "a petition permits, and leaves no mark if it isn't used" with scenarios {
       3 1/3 (3.33)  3        1/3 (0.33)  0
     """)
 }
+
+test "a petition lets in an unlisted course" with scenarios {
+  rules = rules_with(writing_rules)
+  rows: List<Str> = [
+    "Cascade,JOUR 110,2024-09,quarter,5,B,Writing",
+    "Cascade,WELD 100,2024-09,quarter,3,A,",
+  ]
+  expect_petitioned_report(rules, rows, """
+    Satisfied
+      Requirement  Needs  Applied  Waived
+      Writing      3      3
+
+    Remaining
+      none
+
+    Where rounding each course would mislead
+      none
+
+    Courses
+      Course            Term     Grade  Earned     Converted     Where it went
+      Cascade JOUR 110  2024-09  B      5 quarter  3 1/3 (3.33)  3 to Writing (by petition); 1/3 elective
+      Cascade WELD 100  2024-09  A      3 quarter  2             refused: no approved equivalent
+
+    Totals
+      Converted     Applied  Elective    Refused
+      5 1/3 (5.33)  3        1/3 (0.33)  2
+    """)
+}
+
+test "a course with a petition is split only if it may be" with scenarios {
+  rules = rules_with("""
+    "may_split": true,
+    "requirements": [
+      \{"name": "Writing", "credits": 3},
+      \{"name": "Humanities", "credits": 2},
+      \{"name": "Speech", "credits": 2},
+      \{"name": "Arts", "credits": 3}
+    ],
+    "equivalents": [
+      \{"college": "Cascade", "course": "PHIL 101", "toward": ["Humanities"]},
+      \{"college": "Cascade", "course": "CMST 220", "toward": ["Speech"], "may_split": false}
+    ]
+    """)
+  rows: List<Str> = [
+    "Cascade,PHIL 101,2024-09,quarter,5,B,Writing",
+    "Lakeside,JOUR 110,2025-01,semester,1,A,Writing",
+    "Cascade,CMST 220,2025-01,quarter,5,A,Arts",
+  ]
+  expect_petitioned_report(rules, rows, """
+    Satisfied
+      Requirement  Needs  Applied  Waived
+      Writing      3      3
+      Speech       2      2
+
+    Remaining
+      Requirement  Needs  Applied       Short by
+      Humanities   2      1 1/3 (1.33)  2/3 (0.67)
+      Arts         3      0             3
+
+    Where rounding each course would mislead
+      none
+
+    Courses
+      Course             Term     Grade  Earned      Converted     Where it went
+      Cascade PHIL 101   2024-09  B      5 quarter   3 1/3 (3.33)  2 to Writing (by petition); 1 1/3 to Humanities
+      Lakeside JOUR 110  2025-01  A      1 semester  1             1 to Writing (by petition)
+      Cascade CMST 220   2025-01  A      5 quarter   3 1/3 (3.33)  2 to Speech; 1 1/3 elective
+
+    Totals
+      Converted     Applied       Elective      Refused
+      7 2/3 (7.67)  6 1/3 (6.33)  1 1/3 (1.33)  0
+    """)
+}
+
+test "a row with a petition still needs credit and an accepted grade" with scenarios {
+  rules = rules_with("""
+    "unlisted_courses": "elective",
+    "requirements": [\{"name": "Writing", "credits": 3}],
+    "equivalents": []
+    """)
+  rows: List<Str> = [
+    "Cascade,JOUR 110,2024-09,quarter,5,D,Writing",
+    "Cascade,ENGL 090,2024-09,quarter,0,A,Writing",
+    "Cascade,GEOG 100,2025-01,quarter,5,A,",
+  ]
+  expect_petitioned_report(rules, rows, """
+    Satisfied
+      none
+
+    Remaining
+      Requirement  Needs  Applied  Short by
+      Writing      3      0        3
+
+    Where rounding each course would mislead
+      none
+
+    Courses
+      Course            Term     Grade  Earned     Converted     Where it went
+      Cascade JOUR 110  2024-09  D      5 quarter  3 1/3 (3.33)  refused: grade isn't accepted
+      Cascade ENGL 090  2024-09  A      0 quarter  0             refused: no credit earned
+      Cascade GEOG 100  2025-01  A      5 quarter  3 1/3 (3.33)  3 1/3 elective
+
+    Totals
+      Converted     Applied  Elective      Refused
+      6 2/3 (6.67)  0        3 1/3 (3.33)  3 1/3 (3.33)
+    """)
+}
+
+test "the notes on rounding count credit that goes by petition" with scenarios {
+  rules = rules_with("""
+    "max_waiver": "1/3",
+    "requirements": [\{"name": "Calculus", "credits": 10}, \{"name": "Arts", "credits": 3}],
+    "equivalents": [
+      \{"college": "Cascade", "course": "MATH 151", "toward": ["Calculus"]},
+      \{"college": "Cascade", "course": "MATH 152", "toward": ["Calculus"]}
+    ]
+    """)
+  rows: List<Str> = [
+    "Cascade,MATH 151,2024-09,quarter,5,B,",
+    "Cascade,MATH 152,2025-01,quarter,5,B,",
+    "Cascade,MATH 163,2025-04,quarter,5,A,Calculus",
+    "Cascade,DRMA 101,2025-04,quarter,4,A,Arts",
+  ]
+  expect_petitioned_report(rules, rows, """
+    Satisfied
+      Requirement  Needs  Applied       Waived
+      Calculus     10     10
+      Arts         3      2 2/3 (2.67)  1/3 (0.33)
+
+    Remaining
+      none
+
+    Where rounding each course would mislead
+      Requirement  Rounded to     Looks like     Effect
+      Calculus     2 places       9.99 of 10.00  invents a gap
+      Arts         whole credits  3 of 3         hides a gap of 1/3
+
+    Courses
+      Course            Term     Grade  Earned     Converted     Where it went
+      Cascade MATH 151  2024-09  B      5 quarter  3 1/3 (3.33)  3 1/3 to Calculus
+      Cascade MATH 152  2025-01  B      5 quarter  3 1/3 (3.33)  3 1/3 to Calculus
+      Cascade MATH 163  2025-04  A      5 quarter  3 1/3 (3.33)  3 1/3 to Calculus (by petition)
+      Cascade DRMA 101  2025-04  A      4 quarter  2 2/3 (2.67)  2 2/3 to Arts (by petition)
+
+    Totals
+      Converted       Applied         Elective  Refused
+      12 2/3 (12.67)  12 2/3 (12.67)  0         0
+    """)
+}

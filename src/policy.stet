@@ -152,6 +152,7 @@ pub type Policy {
   requirement_positions: Map<Text, Size>,
   equivalents: Map<CourseKey, Equivalent>,
   unlisted_courses: Unlisted,
+  may_split: Bool,
 }
 
 // A policy that's well formed, but contradicts itself.
@@ -192,7 +193,10 @@ fn Policy.of(file: PolicyFile) -> Policy {
     has_listed_requirements(file, result) and result.repeats == file.repeats
   }
 
-  claim if succeeds { has_listed_equivalents(file, result) }
+  claim if succeeds {
+    every has_petition: Bool { has_listed_equivalents(file, result, has_petition) }
+  }
+
   claim if succeeds { has_listed_limits(file, result.limits) }
 
   ratios = read_ratios(file)
@@ -206,6 +210,7 @@ fn Policy.of(file: PolicyFile) -> Policy {
     requirement_positions: positions,
     equivalents: read_equivalents(file, positions),
     unlisted_courses: file.unlisted_courses,
+    may_split: file.may_split,
     limits: read_limits(file),
   }
 }
@@ -380,14 +385,13 @@ pub fn Policy.grade_rank(self, grade: Str) -> Size? { @grade_ranks.get(grade_key
 // The position of the requirement that has this name, if there is one.
 pub fn Policy.find_requirement(self, name: Str) -> Size? { @requirement_positions.get(key(name)) }
 
-// Returns none if the course doesn't transfer.
-pub fn Policy.equivalent(self, course: CourseKey) -> Equivalent? {
+// Returns none if the course doesn't transfer. A petition lets in an unlisted course, but adds
+// nothing to its Equivalent, so that its attempts are still repeats of each other.
+pub fn Policy.equivalent(self, course: CourseKey, has_petition: Bool = false) -> Equivalent? {
   if @equivalents.get(course) is some(listed) { return listed }
+  if @unlisted_courses is :refused and not has_petition { return none }
 
-  match @unlisted_courses {
-    :refused => none
-    :elective => Equivalent { course, toward: [], may_split: false, times: 1 }
-  }
+  Equivalent { course, toward: [], may_split: @may_split, times: 1 }
 }
 
 // A requirement's own limit on waivers comes before the policy's. With neither, nothing is waived.
@@ -432,22 +436,23 @@ spec fn follows_equivalent_line(
     }
 }
 
-// A listed course follows its line, under each of its names. Any other is refused, or else it's an
-// elective that counts once.
-spec fn has_listed_equivalents(file: PolicyFile, policy: Policy) -> Bool {
+// A listed course follows its line, under each of its names. Any other is refused, if the policy
+// says so and it has no petition. Or else it lists no requirement, and counts once.
+spec fn has_listed_equivalents(file: PolicyFile, policy: Policy, has_petition: Bool) -> Bool {
   every course: CourseKey {
-    found = policy.equivalent(course)
+    found = policy.equivalent(course, has_petition)
     (every line in file.equivalents {
       if is_named_by(line, course) {
         found is some(equivalent) and follows_equivalent_line(file, line, equivalent)
       }
     })
       and if not file.equivalents.any(line => is_named_by(line, course)) {
-        match file.unlisted_courses {
-          :refused => found is none
-          :elective => found is some(equivalent)
+        match (file.unlisted_courses, has_petition) {
+          (:refused, false) => found is none
+          (:elective, _) | (_, true) => found is some(equivalent)
             and equivalent.course == course
             and equivalent.toward.is_empty()
+            and equivalent.may_split == file.may_split
             and equivalent.times == 1
         }
       }
