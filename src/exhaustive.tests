@@ -157,13 +157,12 @@ fn best_within_caps(world: World) -> List<Int> {
   for at, row in world.rows {
     if world.refusal(at) is not none { continue }
 
-    class = world.classes[row.class else panic("an unlisted course is refused")]
     caps = List
       .filled_by(world.caps.size, cap => cap)
       .filter(cap => world.covered(world.caps[cap]).has(at))
-    (lumps, parts) = if class.may_split { (row.parts, 1) } else { (1, row.parts) }
+    (lumps, parts) = if world.class_of(row).may_split { (row.parts, 1) } else { (1, row.parts) }
     for _ in 0..lumps {
-      tallies = with_capped_lump(world, tallies, parts, class.toward, caps)
+      tallies = with_capped_lump(world, tallies, parts, world.toward(row), caps)
     }
   }
 
@@ -302,6 +301,16 @@ test "nor is one better that fits within the limits" (seed: u64) {
   var rng = random.new(seed)
   for _ in 0..10 {
     world = capped_world(edit rng)
+    expect actual(world) == expected(world, best_within_caps(world))
+  }
+}
+
+test "nor is one better that the petitions permit, with or without limits" (seed: u64) {
+  var rng = random.new(seed)
+  for _ in 0..10 {
+    var world = capped_world(edit rng)
+    world.draw_petitions(edit rng)
+    if rng.below(2) == 0 { world.caps = [] } else { world.draw_uncrossed_caps(edit rng) }
     expect actual(world) == expected(world, best_within_caps(world))
   }
 }

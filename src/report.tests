@@ -23,7 +23,11 @@ fn kept_by_row(world: World, given: [List<Int>]) -> List<Int> {
   kept
 }
 
-fn drawn_outcome(edit rng: random.Rng, has_caps: Bool = false) -> Outcome {
+fn drawn_outcome(
+  edit rng: random.Rng,
+  has_caps: Bool = false,
+  has_petitions: Bool = false,
+) -> Outcome {
   goals = List.filled_by(rng.between(1, 6), _ => {
     parts = rng.between(1, 30)
     Goal { parts, waivable: rng.below(min(parts, 6)) }
@@ -39,6 +43,7 @@ fn drawn_outcome(edit rng: random.Rng, has_caps: Bool = false) -> Outcome {
   // Eighths and 200ths have halves to round at two places, and 20ths at one.
   var world = enrolled(edit rng, goals, classes, List.filled_by(20, size => size + 1))
   world.parts_per_credit = one_of(edit rng, [1, 2, 3, 3, 6, 7, 8, 12, 20, 200])
+  if has_petitions { world.draw_petitions(edit rng) }
   if has_caps { world.draw_uncrossed_caps(edit rng) }
 
   books = world.evaluated()
@@ -129,7 +134,14 @@ fn Outcome.places_of(self, row: Int) -> Text {
 
   var places = List<Text>()
   for goal, parts in @given[row] {
-    if parts > 0 { places.push("{@exactly(parts)} to R{goal}") }
+    if parts == 0 { continue }
+
+    if @world.class_of(@world.rows[row]).toward.has(goal) {
+      places.push("{@exactly(parts)} to R{goal}")
+    } else {
+      expect @world.rows[row].petition == goal
+      places.push("{@exactly(parts)} to R{goal} (by petition)")
+    }
   }
 
   rest = @kept[row] - @given[row].sum()
@@ -191,9 +203,10 @@ fn Outcome.expect_totals(self) {
 
 test "the report shows each requirement, waiver, course and limit as it is" (seed: u64) {
   has_caps = each(false, true)
+  has_petitions = each(false, true)
   var rng = random.new(seed)
   for _ in 0..3 {
-    outcome = drawn_outcome(edit rng, has_caps)
+    outcome = drawn_outcome(edit rng, has_caps, has_petitions)
     outcome.expect_requirements()
     outcome.expect_courses()
     outcome.expect_limits()
@@ -208,9 +221,8 @@ fn Outcome.on_hand(self, goal: Int) -> List<Int> {
   for at, row in @world.rows {
     if @world.refusal(at) is not none { continue }
 
-    class = @world.classes[row.class else panic("an unlisted course is refused")]
     elsewhere = @given[at].sum() - @given[at][goal]
-    if class.toward.has(goal) and (class.may_split or elsewhere == 0) {
+    if @world.toward(row).has(goal) and (@world.class_of(row).may_split or elsewhere == 0) {
       amounts.push(@kept[at] - elsewhere)
     }
   }
@@ -253,8 +265,11 @@ fn Outcome.expect_notes(self) -> List<List<Text>> {
 
 test "there's a note on rounding exactly where it would mislead" (seed: u64) {
   has_caps = each(false, true)
+  has_petitions = each(false, true)
   var rng = random.new(seed)
-  for _ in 0..3 { _ = drawn_outcome(edit rng, has_caps).expect_notes() }
+  for _ in 0..3 {
+    _ = drawn_outcome(edit rng, has_caps, has_petitions).expect_notes()
+  }
 }
 
 test "the drawn worlds reach each kind of note with a split course" {

@@ -6,7 +6,7 @@ import random
 import ./evaluation
 import ./ledger { Ledger }
 import ./policy { Policy }
-import ./samples { transcript_of }
+import ./samples { transcript_of, transcript_with_petitions }
 import ./transcript
 
 pub data Goal { parts: Int, waivable: Int }
@@ -15,7 +15,15 @@ pub data Goal { parts: Int, waivable: Int }
 pub data Class { toward: List<Int>, may_split: Bool, times: Int }
 
 // A row of the transcript, worth `parts` once it's converted. An unlisted course has no class.
-pub data Row { college: Text, class: Int?, month: Int, calendar: Calendar, parts: Int, grade: Text }
+pub data Row {
+  college: Text,
+  class: Int?,
+  month: Int,
+  calendar: Calendar,
+  parts: Int,
+  grade: Text,
+  petition: Int? = none,  // a position in the world's goals
+}
 
 // A limit of the policy. An empty list here is one that the policy leaves out.
 pub data Cap { parts: Int, colleges: List<Text>, grades: List<Text> }
@@ -36,6 +44,7 @@ pub data World {
   classes: List<Class>,
   rows: List<Row>,
   caps: List<Cap> = [],
+  may_split: Bool = false,  // the policy's rule, which every class overrides
 }
 
 // Best first, which isn't the alphabet's order.
@@ -93,6 +102,25 @@ pub fn enrolled(
 
 fn Row.has_passed(self) -> Bool { @parts > 0 and accepted_grades.has(@grade) }
 
+fn Row.is_approved(self) -> Bool { @class is not none or @petition is not none }
+
+// A class is the same at either college, but each college's unlisted course is its own.
+fn Row.is_same_course(self, other: Row) -> Bool {
+  @class == other.class and (@class is not none or @college == other.college)
+}
+
+// What the policy says of the row's course, whatever its petition.
+pub fn World.class_of(self, row: Row) -> Class {
+  @classes[row.class else return Class { toward: [], may_split: @may_split, times: 1 }]
+}
+
+// The goals that the row may count toward.
+pub fn World.toward(self, row: Row) -> List<Int> {
+  List
+    .filled_by(@goals.size, goal => goal)
+    .filter(goal => row.petition == goal or @class_of(row).toward.has(goal))
+}
+
 // Of two passed attempts, the repeat rule would rather count the one for which this is greater.
 fn World.precedence(self, at: Int) -> List<Int> {
   row = @rows[at]
@@ -108,16 +136,19 @@ pub fn World.refusal(self, at: Int) -> Text? {
   row = @rows[at]
   if row.parts == 0 { return "no credit earned" }
   if not row.has_passed() { return "grade isn't accepted" }
-  class = row.class else return "no approved equivalent"
+  if not row.is_approved() { return "no approved equivalent" }
 
   var rivals = 0
   for other, rival in @rows {
-    if rival.class == class and rival.has_passed() and @precedence(other) > @precedence(at) {
+    if rival.is_same_course(row)
+        and rival.has_passed()
+        and rival.is_approved()
+        and @precedence(other) > @precedence(at) {
       rivals += 1
     }
   }
 
-  if rivals < @classes[class].times { none } else { "repeat of a course that already counts" }
+  if rivals < @class_of(row).times { none } else { "repeat of a course that already counts" }
 }
 
 // The credit of each attempt that should count for this class.
@@ -146,6 +177,15 @@ pub fn World.has_crossing(self) -> Bool {
   exceeded.any(one => {
     exceeded.any(other => one.has_any(other) and not one.has_all(other) and not other.has_all(one))
   })
+}
+
+// Makes some rows attempts at an unlisted course, and gives about half of all the rows a petition.
+pub fn World.draw_petitions(edit self, edit rng: random.Rng) {
+  @may_split = rng.below(2) == 0
+  for edit row in @rows {
+    if rng.below(6) == 0 { row.class = none }
+    if rng.below(2) == 0 { row.petition = rng.below(@goals.size) }
+  }
 }
 
 // Gives the world one to three caps, most of which are exceeded. They may cross.
@@ -200,7 +240,7 @@ fn World.policy_json(self) -> Text {
   """
     \{
       "calendars": \{{calendars.join(", ")}}, "accepted_grades": [{grades.join(", ")}],
-      "repeats": "{@repeats.name}", "limits": [{limits.join(", ")}],
+      "repeats": "{@repeats.name}", "may_split": {@may_split}, "limits": [{limits.join(", ")}],
       "requirements": [{requirements.join(", ")}], "equivalents": [{equivalents.join(", ")}]
     }
     """
@@ -211,12 +251,18 @@ pub fn Row.course(self) -> Text { "C{@class else return "Unlisted"}" }
 pub fn Row.term(self) -> Text { "{2024 + @month / 12}-{(1 + @month % 12).zero_pad(2)}" }
 
 fn World.transcript_csv(self) -> Text {
-  lines = @rows.map(row => {
+  var lines = @rows.map(row => {
     earned = "{row.parts * row.calendar.denominator}/{@parts_per_credit * row.calendar.numerator}"
     "{row.college},{row.course()},{row.term()},{row.calendar.name},{earned},{row.grade}"
   })
 
-  transcript_of(lines.map(line => line[..]))
+  if @rows.all(row => row.petition is none) { return transcript_of(lines.map(line => line[..])) }
+
+  for at, row in @rows {
+    lines[at].add(if row.petition is some(goal) { ",r {goal}" } else { "," })
+  }
+
+  transcript_with_petitions(lines.map(line => line[..]))
 }
 
 // Runs the real readers, the real admission and the real Python.
