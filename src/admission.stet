@@ -165,6 +165,12 @@ pub fn admit(policy: Policy, attempts: [Attempt]) -> List<Course> {
     }
   }
 
+  claim if succeeds {
+    every course in result {
+      course.petition == policy.find_requirement(course.attempt.petition)
+    }
+  }
+
   claim if succeeds { are_rightly_decided(policy, result) }
   claim if succeeds {
     counts_preferred_attempts(policy, attempts, result.map(course => course.decision))
@@ -177,6 +183,7 @@ pub fn admit(policy: Policy, attempts: [Attempt]) -> List<Course> {
   for at, attempt in attempts {
     invariant courses.size == at and every done, course in courses {
       course.attempt == attempts[done]
+        and course.petition == policy.find_requirement(attempts[done].petition)
         and course.decision == decisions[done]
         and is_converted(policy, course)
     }

@@ -3,7 +3,7 @@
 import ./admission
 import ./ledger { Account, Allowance, Ledger, Share }
 import ./overlap
-import ./policy { Policy, Requirement }
+import ./policy { CourseKey, Policy, Requirement }
 import ./router { Need, Offer, Router }
 import ./transcript { Attempt }
 
@@ -50,6 +50,15 @@ pub fn evaluate(policy: Policy, attempts: [Attempt]) -> Ledger {
       attempts,
       result.accounts.map(account => account.course.decision),
     )
+  }
+
+  // Credit goes where the policy doesn't list it only if its own row's petition says so.
+  claim if succeeds {
+    every share in result.shares {
+      attempt = attempts[share.course]
+      is_listed(policy, attempt, share.requirement)
+        or policy.find_requirement(attempt.petition) == share.requirement
+    }
   }
 
   claim if succeeds { refuses_only_for_full_limits(result) }
@@ -183,6 +192,13 @@ fn is_all_applied(books: Ledger, limit: Size) -> Bool {
 
   books.allowances[limit].room.is_zero()
     and books.accounts.all(each => each.elective.is_zero() or not each.limits.has(limit))
+}
+
+// Whether the policy alone, with no petition, lets this attempt's course count toward the
+// requirement.
+spec fn is_listed(policy: Policy, attempt: Attempt, requirement: Size) -> Bool {
+  policy.equivalent(CourseKey.of(attempt.college, attempt.course)) is some(equivalent)
+    and equivalent.toward.has(requirement)
 }
 
 // If a course has elective credit while a requirement that it counts toward has a gap, then it may

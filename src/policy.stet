@@ -193,6 +193,21 @@ fn Policy.of(file: PolicyFile) -> Policy {
     has_listed_requirements(file, result) and result.repeats == file.repeats
   }
 
+  // Each requirement is found by its name, and by no other.
+  claim if succeeds {
+    every at, line in file.requirements {
+      every name: Text {
+        (result.find_requirement(name) == at) == (key(name) == key(line.name))
+      }
+    }
+  }
+
+  claim if succeeds {
+    every name: Text {
+      if result.find_requirement(name) is some(at) { at < file.requirements.size }
+    }
+  }
+
   claim if succeeds {
     every has_petition: Bool { has_listed_equivalents(file, result, has_petition) }
   }

@@ -204,6 +204,20 @@ fn destinations(books: Ledger, course: Size) -> List<Destination> {
     every each in result { each.place is not :refused(_) }
   }
 
+  // **By petition.** Credit is marked exactly if it goes where the equivalent doesn't list, and
+  // then the row's petition names that place.
+  claim every each in result {
+    if each.place is :requirement(at) and account.course.decision is :accepted(equivalent) {
+      if each.is_by_petition {
+        account.course.petition == at and not equivalent.toward.has(at)
+      } else {
+        equivalent.toward.has(at)
+      }
+    } else {
+      not each.is_by_petition
+    }
+  }
+
   // What a limit refused comes last, under the limit that the ledger names.
   claim if account.course.decision is :accepted(_) and account.refused.value() > 0 {
     result.last() is some(last)
