@@ -39,4 +39,17 @@ for may_split in true false; do
   "$PROGRAM" limited transcript > report
   expect_line 'R199 10 9 999/1000 (10.00) 1/1000 (0.00)'
   expect_line '2000 1999 999/1000 (2000.00) 0 1/1000 (0.00)'
+
+  # With each course listed only for the next requirement, and a petition for its own, the ring is
+  # the same.
+  sed 's/\["R[0-9]*", /[/' policy > narrow
+  awk 'NR == 1 { print $0 ",petition"; next } { print $0 ",R" (NR - 2) % 200 }' shorter > petitions
+  "$PROGRAM" narrow petitions > report
+  expect_line 'R199 10 9 14/15 (9.93) 1/15 (0.07)'
+
+  # With no equivalents at all, every course goes by its petition.
+  sed '/"toward"/d' policy > bare
+  "$PROGRAM" bare petitions > report
+  expect_line 'R199 10 9 14/15 (9.93) 1/15 (0.07)'
+  test "$(grep -c '(by petition)$' report)" = 600
 done
