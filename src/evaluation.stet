@@ -52,6 +52,12 @@ pub fn evaluate(policy: Policy, attempts: [Attempt]) -> Ledger {
     )
   }
 
+  claim if succeeds {
+    every attempt in attempts {
+      if attempt.has_petition() { policy.find_requirement(attempt.petition) is not none }
+    }
+  }
+
   // Credit goes where the policy doesn't list it only if its own row's petition says so.
   claim if succeeds {
     every share in result.shares {
