@@ -31,7 +31,7 @@ It exits with 0 once it has printed a report, even if requirements remain. It ex
 ## The files
 An amount is written as `4`, `4.5`, `2/3` or `2 2/3`, with a fraction in quotes in JSON. It's taken exactly as written, so `0.667` isn't `2/3`.
 
-The **transcript** is CSV, with a row for each attempt. Its columns are `college`, `course`, `term` (the month it began, as in 2025-01), `calendar`, `credits` and `grade`.
+The **transcript** is CSV, with a row for each attempt. Its columns are `college`, `course`, `term` (the month it began, as in 2025-01), `calendar`, `credits` and `grade`. It may also have a column `petition`, as under [Petitions](#petitions).
 
 The **policy** is JSON.
 
@@ -41,7 +41,7 @@ The **policy** is JSON.
 | `accepted_grades` | The grades that transfer, best first | required |
 | `requirements` | Each one's `name` and `credits`, in order of priority | required |
 | `equivalents` | Each approved course's `college` and `course`, and the requirements that it may count `toward`. With `[]` it's an elective | required |
-| `unlisted_courses` | Whether any other course is `"refused"` or `"elective"` | `"refused"` |
+| `unlisted_courses` | Whether any other course is `"refused"` or `"elective"`, on a row with no petition | `"refused"` |
 | `may_split` | Whether one course's credit may be divided among requirements. An equivalent can have its own | `false` |
 | `max_waiver` | The largest gap that's waived in each requirement. A requirement can have its own | `0` |
 | `repeats` | Which attempt at a repeated course counts: `"best_grade"`, `"first"` or `"latest"` | `"best_grade"` |
@@ -72,6 +72,26 @@ Python's `fractions` module routes the credit, and moves earlier matches when th
 4. Make the shortfalls small.
 
 Credit that's left over is elective, as far as any limits allow. With splitting allowed, 600 courses take a few seconds. Keeping courses whole takes a search, which has no time limit and never settles for less than the best. A transcript of up to 60 courses usually takes a few seconds at most, though a rare one takes a minute or more. A hundred courses that each fit six requirements can take too long to wait for.
+
+## Petitions
+To approve a course for one student alone, name one requirement in that row's `petition` cell, and leave the other rows' cells blank.
+
+    college,course,term,calendar,credits,grade,petition
+    Cascade,JOUR 110,2024-09,quarter,5,B,Writing
+    Cascade,WELD 100,2024-09,quarter,3,A,
+
+The row may then count toward that requirement, as well as toward any that its equivalent lists. Credit that goes where the equivalent doesn't list is marked.
+
+    Courses
+      Course            Term     Grade  Earned     Converted     Where it went
+      Cascade JOUR 110  2024-09  B      5 quarter  3 1/3 (3.33)  3 to Writing (by petition); 1/3 elective
+      Cascade WELD 100  2024-09  A      3 quarter  2             refused: no approved equivalent
+
+- The row needs no equivalent, even where unlisted courses are refused. It still needs earned credit and an accepted grade, and the rules on repeats and limits still apply.
+- Whether it may be split goes by its equivalent, or with none by the policy's `may_split`. Credit that no requirement takes is elective.
+- A petition permits, and doesn't order: the matching neither prefers nor avoids it. One that isn't used, or that names a requirement which the equivalent lists, leaves no mark.
+- A petition is for its own row, and not for another attempt at the course. Put it on the attempt that counts.
+- A name that isn't one of the policy's requirements stops the run with exit 2, even on a row that would be refused.
 
 ## Limits
 A policy can cap what transfers.
@@ -109,20 +129,21 @@ Say that only 8 credits transfer in all, and Writing needs 3. ENGL 111 was taken
 **Two exceeded limits that cross aren't handled.** A limit is *exceeded* if it's offered more than it allows. Two limits *cross* if they share an attempt, and each covers one that the other doesn't. Then the run stops with exit 2, and names both. With the three above, that takes a student who is over both 64 and 12, with a P from Cascade, a P from elsewhere and a letter grade from Cascade. No other overlap stops the run.
 
 ## What's proved
-These hold for every report that's printed, whatever the Python answers. None of them says that a report is printed, so that's tested. They all take it as given that the files were read correctly, and which names and grades are the same.
+These hold for every report that's printed, whatever the Python answers. None of them says that a report is printed, so that's tested. They all take it as given that the files were read correctly, which names and grades are the same, and which petitions are blank.
 
 **The policy.** The ratios, grades, requirements, waiver limits, equivalents and limits on credit that are used are those that the policy lists, with a line's own `max_waiver` or `may_split` ahead of the general one.
 
 **Which credit counts.**
+- No report is printed if a petition names no requirement.
 - Every attempt on the transcript has one account. Its credit is exactly what was earned times its calendar's ratio.
-- An attempt is accepted only if it earned credit, has an accepted grade, and is of a course that the policy takes. A refused attempt gives the first of those that it lacks, or else is a repeat.
+- An attempt is accepted only if it earned credit, has an accepted grade, and either has a petition or is of a course that the policy takes. A refused attempt gives the first of those that it lacks, or else is a repeat.
 - No more attempts are accepted under one equivalent than it allows, and none is refused as a repeat until that many are.
 - The attempts that count are the first, the latest or the best graded, as the policy says. Of equal grades the later counts, and within a term the lower row is the later.
 
 **Where it goes.**
 - A course's converted credit exactly equals what's applied, elective and refused.
 - No credit is spent twice: the shares add up to what each course gave and what each requirement got.
-- A refused attempt's credit goes nowhere. Accepted credit goes only to its equivalent's requirements, and to just one of them if it may not be split.
+- A refused attempt's credit goes nowhere. Accepted credit goes only to a requirement that the policy lists for its course or that its own row's petition names, and to just one if it may not be split.
 - A requirement is met exactly when its gap is zero, and waived exactly when it has a gap that's within its limit. None is satisfied with no credit at all.
 
 **Limits.**
@@ -133,11 +154,12 @@ These hold for every report that's printed, whatever the Python answers. None of
 **The report.** These proofs stop at the rows and cells of its tables. Writing out an amount or a course's list of destinations, and laying the tables out as text, are only tested.
 - Each requirement has one row, under Satisfied or Remaining as its exact gap decides, with what it needs, what it got and any gap. So every waiver is shown.
 - Each attempt has one row, though the term, grade and earned credit that it shows are only tested. Its destinations are the ones that got its credit, and add up to exactly its converted credit. The totals are the sums over all attempts.
+- A destination is marked as by petition exactly if it's a requirement that the course's equivalent doesn't list. Printing that mark is only tested.
 - What a limit refused is a course's last destination. It names the full limit that covers the course and allows least, or of equals the first.
 - Each limit has one row, with what it allows, what it was offered, what was kept and the room that's left. With no limits, there's no such table.
 - Rounding goes to the nearest, with halves going up. Rounding is only found to hide a gap if there is one, or to invent one if there isn't.
 
-**Checked on every run:** no elective credit could go straight to a requirement that has a gap. Nor could credit that a limit refused, in place of elective credit.
+**Checked on every run:** no elective credit could go straight to a requirement that has a gap, by its equivalent or its petition. Nor could credit that a limit refused, in place of elective credit.
 
 **Only tested:**
 - That the Python gives an answer, and that it's the best one. The drawn transcripts have repeats, refused courses and mixed fractions.
@@ -146,9 +168,10 @@ These hold for every report that's printed, whatever the Python answers. None of
   - At that size, where courses fit any three, it's only tested that every requirement is met when that's possible.
   - Ones of 20 to 30 whole courses, which each fit many of six to nine requirements, are compared with a model too, and each has to finish within a minute.
   - With up to three limits, small ones are compared with a model that tries every way of giving any part of each course. So it's tested, and not proved, that a limit never leaves a requirement short when keeping other credit would satisfy it.
+  - So are small ones that have petitions, with and without limits.
   - With three limits and up to 60 courses, it's only tested that every requirement is met, within a minute, when there's just enough room.
 - That no overlap stops the run unless two exceeded limits cross.
 - Decoding the two files, and refusing a policy that contradicts itself.
 - Which names and grades are the same. Drawn spellings of a course have to count as one course, and different names have to stay apart. Grades are tried with all of Unicode's dashes, other punctuation and symbols.
 - The report's text. Every cell of drawn reports is read back, and compared with one that's worked out separately.
-- Which requirements get a note on rounding, and the note's figures and wording. They're compared with a model, on transcripts that have split courses.
+- Which requirements get a note on rounding, and the note's figures and wording. They're compared with a model, on transcripts that have split courses and petitions.

@@ -13,7 +13,8 @@ import ./admission
 
 // Converts a transcript's credits and assigns them to degree requirements. POLICY is a JSON file of
 // ratios, requirements, equivalents and rules. TRANSCRIPT is a CSV file with the columns college,
-// course, term, calendar, credits and grade.
+// course, term, calendar, credits and grade. It may also have a column petition, which names one
+// requirement that a row is approved to count toward, besides any that the policy lists for it.
 data Options { policy: cli.File, transcript: cli.File }
 
 Options is cli.Cli { policy as "POLICY", transcript as "TRANSCRIPT" }
