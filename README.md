@@ -129,40 +129,41 @@ Say that only 8 credits transfer in all, and Writing needs 3. ENGL 111 was taken
 **Two exceeded limits that cross aren't handled.** A limit is *exceeded* if it's offered more than it allows. Two limits *cross* if they share an attempt, and each covers one that the other doesn't. Then the run stops with exit 2, and names both. With the three above, that takes a student who is over both 64 and 12, with a P from Cascade, a P from elsewhere and a letter grade from Cascade. No other overlap stops the run.
 
 ## What's proved
-These hold for every report that's printed, whatever the Python answers. None of them says that a report is printed, so that's tested. They all take it as given that the files were read correctly, which names and grades are the same, and which petitions are blank.
+These hold for every report that's printed, whatever the Python answers. They don't say that a report is printed, or that its matching is the best one. They also assume that the program reads both files correctly, and can tell which names and grades are the same and which petitions are blank. All of that is only tested.
 
-**The policy.** The ratios, grades, requirements, waiver limits, equivalents and limits on credit that are used are those that the policy lists, with a line's own `max_waiver` or `may_split` ahead of the general one.
+**The policy.** The program uses exactly the ratios, grades, requirements, equivalents and limits that the policy lists. A requirement's own `max_waiver`, or an equivalent's own `may_split`, overrides the general one.
 
 **Which credit counts.**
 - No report is printed if a petition names no requirement.
-- Every attempt on the transcript has one account. Its credit is exactly what was earned times its calendar's ratio.
-- An attempt is accepted only if it earned credit, has an accepted grade, and either has a petition or is of a course that the policy takes. A refused attempt gives the first of those that it lacks, or else is a repeat.
-- No more attempts are accepted under one equivalent than it allows, and none is refused as a repeat until that many are.
+- Every attempt on the transcript is evaluated once. Its converted credit is exactly what was earned times its calendar's ratio.
+- An attempt is accepted only if it earned credit, has an accepted grade, and either has a petition or is of a course that the policy takes. The reason for a refusal is the first of those that it lacks, or else that it's a repeat.
+- A course counts at most as many `times` as its equivalent allows, or once if it has none. No attempt is refused as a repeat unless that many others count.
 - The attempts that count are the first, the latest or the best graded, as the policy says. Of equal grades the later counts, and within a term the lower row is the later.
 
 **Where it goes.**
 - A course's converted credit exactly equals what's applied, elective and refused.
-- No credit is spent twice: the shares add up to what each course gave and what each requirement got.
+- No credit is spent twice: each requirement has exactly what the courses gave it, and no course gives more than it has.
 - A refused attempt's credit goes nowhere. Accepted credit goes only to a requirement that the policy lists for its course or that its own row's petition names, and to just one if it may not be split.
 - A requirement is met exactly when its gap is zero, and waived exactly when it has a gap that's within its limit. None is satisfied with no credit at all.
 
 **Limits.**
 - A limit covers exactly the accepted attempts whose own rows match its lists, and they never keep more than it allows.
-- An accepted attempt only loses credit if a limit that covers it has no room left, and gave none of its room to a later attempt as elective.
+- An accepted attempt loses credit only to a limit that covers it and has no room left. No later attempt keeps elective credit under that limit.
 - No report is printed if two exceeded limits cross.
 
-**The report.** These proofs stop at the rows and cells of its tables. Writing out an amount or a course's list of destinations, and laying the tables out as text, are only tested.
+**The report.** It's proved which amounts go in each table, except the one on rounding. Turning them into text is only tested: the fractions and decimals, the wording under "Where it went", including "(by petition)", and the layout.
 - Each requirement has one row, under Satisfied or Remaining as its exact gap decides, with what it needs, what it got and any gap. So every waiver is shown.
 - Each attempt has one row, though the term, grade and earned credit that it shows are only tested. Its destinations are the ones that got its credit, and add up to exactly its converted credit. The totals are the sums over all attempts.
-- A destination is marked as by petition exactly if it's a requirement that the course's equivalent doesn't list. Printing that mark is only tested.
+- A destination is marked as by petition exactly if it's a requirement that the course's equivalent doesn't list.
 - What a limit refused is a course's last destination. It names the full limit that covers the course and allows least, or of equals the first.
 - Each limit has one row, with what it allows, what it was offered, what was kept and the room that's left. With no limits, there's no such table.
-- Rounding goes to the nearest, with halves going up. Rounding is only found to hide a gap if there is one, or to invent one if there isn't.
 
-**Checked on every run:** no elective credit could go straight to a requirement that has a gap, by its equivalent or its petition. Nor could credit that a limit refused, in place of elective credit.
+**Rounding.** The function that rounds goes to the nearest, with halves going up. The one that looks for misleading rounding only finds a hidden gap where there's a real one, and an invented gap where there's none. It's only tested that the printed notes show what it found, and that none is missing.
+
+**Checked on every run:** a requirement isn't left with a gap while a course that may count toward it has elective credit. Nor is it while such a course has credit that a limit refused, if giving up electives would make room. Both checks skip a course that can't be split and already serves another requirement. If either fails, the run stops with exit 1.
 
 **Only tested:**
-- That the Python gives an answer, and that it's the best one. The drawn transcripts have repeats, refused courses and mixed fractions.
+- That the Python gives an answer, and that it's the best one. The tests draw transcripts at random, with repeats, refused courses and mixed fractions.
   - Small ones are compared with a model that tries every assignment.
   - So are ones of 20 to 40 courses and a dozen requirements, where each course fits up to three requirements that are neighbors in a hidden order.
   - At that size, where courses fit any three, it's only tested that every requirement is met when that's possible.
