@@ -16,6 +16,7 @@ from fractions import Fraction
 from math import ceil, lcm
 from typing import NamedTuple
 
+from .knapsack import Lot, cheapest_cover
 from .simplex import Mix
 
 
@@ -33,6 +34,14 @@ class Bundle(NamedTuple):
         return all(self.counts[sort] in allowed for sort, allowed in ranges[self.requirement].items())
 
 
+class Source(NamedTuple):
+    """Where a lot of credit comes from."""
+
+    per_part: tuple[int, ...]  # the resources that each part of it uses
+    sort: Sort | None  # These two are for a whole course that a bundle could do without.
+    course: int | None
+
+
 class Menu(NamedTuple):
     """What one requirement's bundles are made from."""
 
@@ -42,61 +51,42 @@ class Menu(NamedTuple):
     whole: dict[Sort, list[int]]  # the resource of each course
     divisible: dict[tuple[int, ...], int]  # the credit that may be split, by the resources that each part of it uses
 
-    def cheapest(self, prices, ranges):
-        """The cheapest bundle that's within the ranges, or None if there's none at all."""
-        options = []
-        divisible = sorted(self.divisible.items(), key=lambda each: price_of(each[0], prices))
-        rates = [price_of(resources, prices) for resources, _ in divisible]
-        for total, (cost, picks) in self._cheapest_by_total(prices, ranges).items():
-            pieces = {}
-            for (resources, credit), rate in zip(divisible, rates):
-                if total < self.target:
-                    pieces[resources] = piece = min(credit, self.target - total)
-                    total += piece
-                    cost += piece * rate
-            if total >= self.target:
-                options.append(((cost, total, sum(pieces.values())), picks, pieces))
-        if not options:
+    def cheapest(self, prices, ranges, budget):
+        """The cheapest bundle that's within the ranges, or None if it doesn't cost less than the budget."""
+        counts, uses, lots = {}, Counter([self.slot]), []
+
+        def add_lot(size, per_part, sort=None, course=None):
+            price = 0 if course is None else prices[course]
+            lots.append(Lot(size, price, price_of(per_part, prices), Source(per_part, sort, course)))
+
+        # Of equally good courses it favors the larger, since a mix then settles sooner.
+        for sort, courses in sorted(self.whole.items(), reverse=True):
+            allowed = ranges[self.requirement][sort]
+            by_price = sorted(courses, key=prices.__getitem__)
+            counts[sort] = fewest = allowed.start
+            if fewest:
+                uses.update(by_price[:fewest])
+                add_lot(fewest * sort.size, sort.limits)
+            for course in by_price[fewest:allowed[-1]]:
+                add_lot(sort.size, sort.limits, sort, course)
+        for resources, credit in self.divisible.items():
+            add_lot(credit, resources)
+
+        picked = cheapest_cover(lots, self.target, budget - price_of(uses.elements(), prices))
+        if picked is None:
             return None
 
-        # Of equal costs, it takes the one that wastes least, and then the one that splits least.
-        _, picks, pieces = min(options, key=lambda option: option[0])
-        uses = Counter([self.slot, *(resource for _, picked, _ in picks for resource in picked)])
-        for resources, piece in [*pieces.items(), *((sort.limits, piece) for sort, _, piece in picks)]:
-            for resource in resources:
+        missing = self.target
+        for lot in sorted(picked, key=lambda lot: (lot.rate, len(lot.source.per_part))):
+            per_part, sort, course = lot.source
+            if course is not None:
+                counts[sort] += 1
+                uses[course] += 1
+            piece = min(lot.size, missing)
+            missing -= piece
+            for resource in per_part:
                 uses[resource] += piece
-        return Bundle(self.requirement, {sort: len(picked) for sort, picked, _ in picks}, uses)
-
-    def _cheapest_by_total(self, prices, ranges):
-        """For each total that whole courses can give, its least cost, and each (sort, resources picked, credit given).
-
-        A course with limits only gives what's still missing after all the credit that costs less, so the sorts go in
-        order of what their room costs.
-        """
-        best = {0: (0, ())}
-        for sort in sorted(self.whole, key=lambda sort: (price_of(sort.limits, prices), len(sort.limits))):
-            size, limits = sort
-            rate = price_of(limits, prices)
-            enough = self.target
-            if rate:
-                enough -= sum(credit for each, credit in self.divisible.items() if price_of(each, prices) < rate)
-
-            by_price = sorted(self.whole[sort], key=prices.__getitem__)
-            before, best = best, {}
-            for count in ranges[self.requirement][sort]:
-                picked = by_price[:count]
-                price = price_of(picked, prices)
-                for total, (cost, picks) in before.items():
-                    piece = max(0, min(count * size, enough - total)) if limits else count * size
-                    reached, paid = total + piece, cost + price + piece * rate
-                    if reached not in best or paid < best[reached][0]:
-                        best[reached] = (paid, (*picks, (sort, picked, piece)))
-
-                # A total that's enough has no use for another course.
-                before = {total: way for total, way in before.items() if total + count * size < enough}
-                if not before:
-                    break
-        return best
+        return Bundle(self.requirement, counts, uses)
 
 
 def price_of(resources, prices):
@@ -165,10 +155,9 @@ def fill(mix, menus, ranges):
     while mix.worth() < len(menus):
         has_changed = False
         for menu in menus:
-            bundle = menu.cheapest(mix.prices, ranges)
-            if bundle is None:
-                return False
-            has_changed |= mix.offer(bundle)
+            bundle = menu.cheapest(mix.prices, ranges, mix.item_worth())
+            if bundle is not None:
+                has_changed |= mix.offer(bundle)
         if not has_changed:
             return False
     return True

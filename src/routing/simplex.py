@@ -23,6 +23,10 @@ class Mix:
     def worth(self):
         return Fraction(self.prices[AMOUNT], self.prices[DENOMINATOR])
 
+    def item_worth(self):
+        """What an item is worth, in the units of the prices."""
+        return self.prices[DENOMINATOR]
+
     def amounts(self):
         """Each item that's in the mix, and how much of it."""
         return [
@@ -33,7 +37,7 @@ class Mix:
 
     def offer(self, item):
         """Takes in the item if it costs less than it's worth. Returns whether it did."""
-        loss = weigh(self.prices, item.uses) - self.prices[DENOMINATOR]
+        loss = weigh(self.prices, item.uses) - self.item_worth()
         if loss < 0:
             self._pivot(item, item.uses, loss)
             self._lift_negative_prices()
