@@ -5,11 +5,14 @@ import unittest
 from itertools import product
 from pathlib import Path
 from random import Random
+from unittest.mock import patch
 
 sys.dont_write_bytecode = True
 sys.path.insert(0, str(Path(__file__).resolve().parent.parent / "src"))
 
+from routing.flow import Course, Flow, Limit
 from routing.knapsack import Lot, cheapest_cover
+from routing.search import Search
 
 
 def least_cost(lots, target):
@@ -20,6 +23,30 @@ def least_cost(lots, target):
             paid = cost + lot.price + piece * lot.rate
             costs[total + piece] = min(paid, costs.get(total + piece, paid))
     return costs.get(target)
+
+
+def can_reach(courses, targets):
+    """Tries every place for each whole course."""
+    choices = [
+        [course] if course.may_split else [course._replace(toward={place}) for place in course.toward]
+        for course in courses
+    ]
+    return any(Flow(placed).fill(targets) for placed in product(*choices))
+
+
+def draw_close_call(rng):
+    """Courses, and targets that would take nearly all of their credit even if they could be split."""
+    inner, outer, apart = (Limit(number, rng.randint(3, 14)) for number in range(3))
+    limits = rng.choice([[()], [(), (outer,)], [(), (outer,), (inner, outer), (apart,)]])
+    courses = []
+    for number in range(rng.randint(3, 7)):
+        toward = frozenset(rng.sample(range(4), rng.randint(2, 3)))
+        courses.append(Course(number, rng.randint(2, 9), toward, rng.randrange(8) == 0, rng.choice(limits)))
+
+    flow, targets = Flow(courses), dict.fromkeys(range(4), 0)
+    for requirement in rng.choices(range(4), k=100):
+        targets[requirement] += flow.send(requirement, 1)
+    return courses, {requirement: max(most - rng.randrange(2), 0) for requirement, most in targets.items()}
 
 
 class Tests(unittest.TestCase):
@@ -37,6 +64,14 @@ class Tests(unittest.TestCase):
                 self.assertIsNone(picked, (lots, target, budget))
             else:
                 self.assertEqual(least_cost(set(picked), target), least, (lots, target, budget))
+
+    @patch("routing.trading.PATIENCE", 0)
+    def test_the_search_misses_nothing_when_no_trade_helps(self):
+        rng = Random(0)
+        for _ in range(2000):
+            courses, targets = draw_close_call(rng)
+            is_found = Search().cover(courses, targets) is not None
+            self.assertEqual(is_found, can_reach(courses, targets), (courses, targets))
 
 
 unittest.main()

@@ -67,7 +67,7 @@ class Flow:
 
     def send(self, requirement, wanted):
         """Sends up to `wanted` to a requirement, leaving the others' totals alone. Returns how much it sent."""
-        sent = Fraction(0)
+        sent = 0
         while sent < wanted and (chain := self._find_chain(requirement)):
             amount = min(wanted - sent, *(bound for move in chain for bound in self._bounds(move)))
             for course, new, freed, old in chain:

@@ -13,7 +13,7 @@ bundle takes from it only the credit that it applies, which may be part of a who
 """
 from collections import Counter, defaultdict
 from fractions import Fraction
-from math import ceil, lcm
+from math import ceil, floor
 from typing import NamedTuple
 
 from .knapsack import Lot, cheapest_cover
@@ -94,12 +94,12 @@ def price_of(resources, prices):
 
 
 def find_quotas(courses, targets):
-    """Returns how many whole courses to use, by (credits, limits) and then requirement, or None if nothing will do."""
-    # From here on, credit is counted in whole parts.
+    """Yields how many whole courses each mix uses, rounded down, by (credits, limits) and then requirement.
+
+    If any quotas reach the targets, the last of these do. Credit has to be counted in whole parts.
+    """
     limits = sorted({limit for course in courses for limit in course.limits})
-    amounts = [each.credits for each in [*courses, *limits]] + list(targets.values())
-    scale = lcm(*(amount.denominator for amount in amounts))
-    stocks, menus = take_stock(courses, limits, targets, scale)
+    stocks, menus = take_stock(courses, limits, targets)
 
     # One mix serves the whole search, since it takes few steps to go from one set of ranges to the next.
     mix = Mix(stocks)
@@ -110,33 +110,34 @@ def find_quotas(courses, targets):
             continue
 
         quotas = average_counts(mix)
+        found = defaultdict(dict)
+        for (requirement, sort), quota in quotas.items():
+            found[sort.size, tuple(limits[at] for at in sort.limits)][requirement] = floor(quota)
+        yield found
+
         uneven = [(sort, quota % 1, requirement) for (requirement, sort), quota in quotas.items() if quota % 1]
         if not uneven:
-            found = defaultdict(dict)
-            for (requirement, sort), quota in quotas.items():
-                found[Fraction(sort.size, scale), tuple(limits[at] for at in sort.limits)][requirement] = quota
-            return found
+            raise AssertionError("quotas that needed no rounding reach the targets, so no more are asked for")
 
         # If a requirement has 1 1/2 courses of some sort, then an answer has at most 1, or at least 2.
         sort, _, requirement = max(uneven)
         allowed, cut = ranges[requirement][sort], ceil(quotas[requirement, sort])
         for part in range(allowed.start, cut), range(cut, allowed.stop):
             waiting.append(ranges | {requirement: ranges[requirement] | {sort: part}})
-    return None
 
 
-def take_stock(courses, limits, targets, scale):
+def take_stock(courses, limits, targets):
     """Returns how much there is of each resource, and each requirement's menu.
 
     The first resources are the limits, in order. Alike courses are one resource.
     """
-    stocks = [int(limit.credits * scale) for limit in limits] + [1] * len(targets)
+    stocks = [limit.credits for limit in limits] + [1] * len(targets)
     menus = {
-        requirement: Menu(requirement, int(target * scale), slot, defaultdict(list), {})
+        requirement: Menu(requirement, target, slot, defaultdict(list), {})
         for slot, (requirement, target) in enumerate(targets.items(), start=len(limits))
     }
     kinds = Counter(
-        (Sort(int(course.credits * scale), tuple(map(limits.index, course.limits))), course.toward, course.may_split)
+        (Sort(course.credits, tuple(map(limits.index, course.limits))), course.toward, course.may_split)
         for course in courses
     )
     for resource, ((sort, toward, may_split), count) in enumerate(kinds.items(), start=len(stocks)):

@@ -3,12 +3,18 @@
 A flow, which may split anything, settles most cases. If it splits a course that it mustn't, the problem is as hard as
 bin covering, and takes a search. That only looks for how many courses of each sort a requirement gets. Flows then say
 which ones, so no time goes on trying equal courses in each other's places.
+
+The search misses nothing, but each of its steps is slow. So before each, some quick trades try to finish the job.
 """
 from collections import Counter, defaultdict, deque
+from fractions import Fraction
 from functools import cache
+from math import lcm
+from random import Random
 
 from .flow import Flow
 from .quotas import find_quotas
+from .trading import trade
 
 
 class Search:
@@ -36,27 +42,44 @@ def solve(courses, wanted):
     if all(len(flow.given[course.number]) <= 1 for course in whole):
         return flow.matches()
 
-    quotas = find_quotas(courses, targets)
-    if quotas is None:
-        return None
+    courses, targets, scale = in_parts(courses, targets)
+    rng = Random(0)  # The same files always give the same report.
+    for start in starting_places(courses, targets, flow):
+        if (found := trade(courses, targets, start, rng)) is not None:
+            return {match: Fraction(parts, scale) for match, parts in found.matches().items()}
+    return None
 
-    flow = Flow(place_by_quota(whole, quotas) + [course for course in courses if course.may_split])
-    if not flow.fill(targets):
-        raise AssertionError("the quotas were made to reach the targets")
-    return flow.matches()
+
+def in_parts(courses, targets):
+    """Returns the courses and targets with their credit counted in whole parts, and how many parts make a credit."""
+    amounts = [each.credits for course in courses for each in (course, *course.limits)] + list(targets.values())
+    scale = lcm(*(amount.denominator for amount in amounts))
+
+    def scaled(each):
+        return each._replace(credits=int(each.credits * scale))
+
+    courses = [scaled(course)._replace(limits=tuple(map(scaled, course.limits))) for course in courses]
+    return courses, {requirement: int(target * scale) for requirement, target in targets.items()}, scale
+
+
+def starting_places(courses, targets, flow):
+    """Yields places for the whole courses to be traded from. If any places reach the targets, the last of these do."""
+    whole = [course for course in courses if not course.may_split]
+    yield {course.number: max(given, key=given.get) for course in whole if (given := flow.given[course.number])}
+    for quotas in find_quotas(courses, targets):
+        yield place_by_quota(whole, quotas)
 
 
 def place_by_quota(courses, quotas):
-    """Returns the courses that fill the quotas, each tied to one requirement."""
-    by_number = {course.number: course for course in courses}
-    placed = []
+    """Returns the requirement for each of the courses that fill the quotas."""
+    places = {}
     for sort, wanted in sorted(quotas.items()):
         # A flow of ones into whole numbers splits nothing.
         flow = Flow([each._replace(credits=1, limits=()) for each in courses if (each.credits, each.limits) == sort])
         if not flow.fill(wanted):
             raise AssertionError("the quotas were made from these courses")
-        placed += [by_number[number]._replace(toward=frozenset([place])) for number, place in flow.matches()]
-    return placed
+        places.update(flow.matches().keys())
+    return places
 
 
 def without_slack_limits(courses, targets):

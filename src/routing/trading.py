@@ -1,0 +1,62 @@
+"""Looks for a way to reach the targets by trading whole courses between two requirements at a time.
+
+That's quick, and usually finds a way if there is one. But it can't show that there's none.
+"""
+from .flow import Flow
+from .knapsack import Lot, cheapest_cover
+
+# These two only affect how long an answer takes.
+PATIENCE = 100  # how many trades in a row may gain nothing
+POOL_SIZE = 14  # the most courses in one trade
+
+
+def trade(courses, targets, start, rng):
+    """Returns a flow that reaches the targets and splits no whole course, or None if it doesn't find one.
+
+    `start` is the requirement that each of some whole courses begins at. If those reach the targets, so does this.
+    """
+    whole = [course for course in courses if not course.may_split]
+    movable = [course for course in whole if len(course.toward) > 1]
+    places = {course.number: rng.choice(sorted(course.toward)) for course in whole} | start
+    flow, shortfall = try_places(courses, targets, places, rng)
+
+    patience = PATIENCE
+    while shortfall and patience:
+        patience -= 1
+        course = rng.choice(movable)
+        here = places[course.number]
+        there = rng.choice(sorted(course.toward - {here}))
+        keeper, taker = rng.sample([here, there], 2)
+        divided = sum(flow.given[each.number].get(keeper, 0) for each in courses if each.may_split)
+        traded = redeal(whole, places, keeper, targets[keeper] - divided, taker, rng)
+        if traded == places:
+            continue
+
+        # A trade that gains nothing is kept too, since it may open the way for one that does.
+        new_flow, new_shortfall = try_places(courses, targets, traded, rng)
+        if new_shortfall < shortfall:
+            patience = PATIENCE
+        if new_shortfall <= shortfall:
+            places, flow, shortfall = traded, new_flow, new_shortfall
+    return None if shortfall else flow
+
+
+def try_places(courses, targets, places, rng):
+    """Returns a flow that ties each whole course to its place, and how far that falls short of the targets in all."""
+    flow = Flow([each if each.may_split else each._replace(toward={places[each.number]}) for each in courses])
+    order = rng.sample(list(targets), len(targets))  # so that it isn't always the same one that goes short
+    return flow, sum(targets[each] - flow.send(each, targets[each]) for each in order)
+
+
+def redeal(whole, places, keeper, target, taker, rng):
+    """Of the courses that they could swap, `keeper` gets the least that reaches its target, and `taker` the rest."""
+    pair = {keeper, taker}
+    pool = [course for course in whole if places[course.number] in pair and pair <= course.toward]
+    pool = rng.sample(pool, min(len(pool), POOL_SIZE))
+    places = places | {course.number: taker for course in pool}
+    missing = target - sum(course.credits for course in whole if places[course.number] == keeper)
+
+    # If a course costs its size, then the cheapest cover wastes least.
+    lots = [Lot(course.credits, course.credits, 0, course.number) for course in pool]
+    kept = cheapest_cover(lots, missing, sum(lot.price for lot in lots))
+    return places | {lot.source: keeper for lot in (lots if kept is None else kept)}
