@@ -12,6 +12,7 @@ sys.path.insert(0, str(Path(__file__).resolve().parent.parent / "src"))
 
 from routing.flow import Course, Flow, Limit
 from routing.knapsack import Lot, cheapest_cover
+from routing.quotas import Menu, Sort
 from routing.search import Search
 
 
@@ -64,6 +65,16 @@ class Tests(unittest.TestCase):
                 self.assertIsNone(picked, (lots, target, budget))
             else:
                 self.assertEqual(least_cost(set(picked), target), least, (lots, target, budget))
+
+    def test_a_cover_may_be_cheapest_only_once_its_unused_parts_come_off(self):
+        # The first lot gives as much as the second, for less. But only the second costs less when it's cut short.
+        lots = [Lot(4, 7, 0, "flat"), Lot(4, 0, 2, "by the part"), Lot(7, 21, 0, "large")]
+        self.assertEqual([lot.source for lot in cheapest_cover(lots, 9, 99)], ["by the part", "large"])
+
+    def test_a_bundle_has_all_the_credit_of_the_courses_that_it_must_have(self):
+        sort = Sort(3, ())
+        menu = Menu(requirement=0, target=6, slot=0, whole={sort: [1, 1, 1]}, divisible={})
+        self.assertEqual(menu.cheapest([0, 1], {0: {sort: range(2, 3)}}, 3).uses, {0: 1, 1: 2})
 
     @patch("routing.trading.PATIENCE", 0)
     def test_the_search_misses_nothing_when_no_trade_helps(self):

@@ -1,6 +1,6 @@
 """Finds the cheapest way to buy enough credit, when it comes in lots."""
 from bisect import bisect_left
-from itertools import accumulate
+from itertools import accumulate, groupby
 from math import lcm
 from typing import NamedTuple
 
@@ -25,6 +25,12 @@ def cheapest_cover(lots, target, budget):
     size_before = [0, *accumulate(lot.size for lot in lots)]
     cost_before = [0, *accumulate(costs)]
 
+    # Once it has passed over a lot, it has no use for those just after it that are no different.
+    next_unlike = []
+    for _, alike in groupby(lots, key=lambda lot: (lot.size, lot.price, lot.rate)):
+        count = len(list(alike))
+        next_unlike += [len(next_unlike) + count] * count
+
     def may_cost_less(at, missing, allowance):
         """Whether the lots from `at` on could give what's missing for less, if they were sold by the part."""
         reach = size_before[at] + missing
@@ -47,7 +53,7 @@ def cheapest_cover(lots, target, budget):
                 best, budget = picked, cost
         elif cost < least_costs.get((at, missing, dearest), budget) and may_cost_less(at, missing, budget - cost):
             least_costs[at, missing, dearest] = cost
-            waiting.append((at + 1, missing, cost, dearest, picked))
+            waiting.append((next_unlike[at], missing, cost, dearest, picked))
             lot = lots[at]
             if lot.rate:
                 dearest = max(dearest, (lot.rate, lot.size))

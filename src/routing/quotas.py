@@ -55,9 +55,12 @@ class Menu(NamedTuple):
         """The cheapest bundle that's within the ranges, or None if it doesn't cost less than the budget."""
         counts, uses, lots = {}, Counter([self.slot]), []
 
+        # Of equal costs, it takes the one that wastes least. So size counts too, but never outweighs a cost.
+        weight = 1 + sum(sort.size * len(courses) for sort, courses in self.whole.items())
+
         def add_lot(size, per_part, sort=None, course=None):
-            price = 0 if course is None else prices[course]
-            lots.append(Lot(size, price, price_of(per_part, prices), Source(per_part, sort, course)))
+            price = 0 if course is None else weight * prices[course] + size
+            lots.append(Lot(size, price, weight * price_of(per_part, prices), Source(per_part, sort, course)))
 
         # Of equally good courses it favors the larger, since a mix then settles sooner.
         for sort, courses in sorted(self.whole.items(), reverse=True):
@@ -72,7 +75,7 @@ class Menu(NamedTuple):
         for resources, credit in self.divisible.items():
             add_lot(credit, resources)
 
-        picked = cheapest_cover(lots, self.target, budget - price_of(uses.elements(), prices))
+        picked = cheapest_cover(lots, self.target, weight * (budget - price_of(uses.elements(), prices)))
         if picked is None:
             return None
 

@@ -6,7 +6,7 @@ from .flow import Flow
 from .knapsack import Lot, cheapest_cover
 
 # These two only affect how long an answer takes.
-PATIENCE = 100  # how many trades in a row may gain nothing
+PATIENCE = 4  # how many trades in a row may gain nothing, for each size that whole courses come in
 POOL_SIZE = 14  # the most courses in one trade
 
 
@@ -20,25 +20,33 @@ def trade(courses, targets, start, rng):
     places = {course.number: rng.choice(sorted(course.toward)) for course in whole} | start
     flow, shortfall = try_places(courses, targets, places, rng)
 
-    patience = PATIENCE
-    while shortfall and patience:
-        patience -= 1
+    # With few sizes there are few trades worth trying, and the full search is quick.
+    patience = PATIENCE * len({course.credits for course in whole})
+    misses = 0
+    while shortfall and misses < patience:
+        misses += 1
         course = rng.choice(movable)
         here = places[course.number]
         there = rng.choice(sorted(course.toward - {here}))
         keeper, taker = rng.sample([here, there], 2)
         divided = sum(flow.given[each.number].get(keeper, 0) for each in courses if each.may_split)
         traded = redeal(whole, places, keeper, targets[keeper] - divided, taker, rng)
-        if traded == places:
-            continue
 
         # A trade that gains nothing is kept too, since it may open the way for one that does.
+        if sorts_at(keeper, whole, traded) == sorts_at(keeper, whole, places):
+            places = traded
+            continue
+
         new_flow, new_shortfall = try_places(courses, targets, traded, rng)
         if new_shortfall < shortfall:
-            patience = PATIENCE
+            misses = 0
         if new_shortfall <= shortfall:
             places, flow, shortfall = traded, new_flow, new_shortfall
     return None if shortfall else flow
+
+
+def sorts_at(requirement, whole, places):
+    return sorted((course.credits, course.limits) for course in whole if places[course.number] == requirement)
 
 
 def try_places(courses, targets, places, rng):
