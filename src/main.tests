@@ -602,11 +602,7 @@ test "credit from outside a limit frees room in it for a later requirement" with
 }
 
 fn run_with_petitions(rules: Str, rows: [Str], expected: CommandResult) {
-  scenarios.run(main, autostart: false, () => {
-    write_file("policy", rules)
-    write_file("transcript", transcript_with_petitions(rows))
-    expect run_command("policy transcript") == expected
-  })
+  run_on(rules, transcript_with_petitions(rows), expected)
 }
 
 const writing_rules = """
@@ -855,4 +851,32 @@ test "the notes on rounding count credit that goes by petition" with scenarios {
       Converted       Applied         Elective  Refused
       12 2/3 (12.67)  12 2/3 (12.67)  0         0
     """)
+}
+
+fn run_on(rules: Str, text: Str, expected: CommandResult) {
+  scenarios.run(main, autostart: false, () => {
+    write_file("policy", rules)
+    write_file("transcript", text)
+    expect run_command("policy transcript") == expected
+  })
+}
+
+fn expect_stop(rules: Str, text: Str, message: Str) {
+  run_on(rules, text, CommandResult { exit_code: 2, stderr: "credit-matcher: {message}\n" })
+}
+
+test "ditto marks stop the run, and don't swallow a row" with scenarios {
+  rules = rules_with("\"unlisted_courses\": \"elective\", {writing_rules}")
+  text = """
+    college,course,term,calendar,credits,grade,notes
+    Cascade,ART 100,2024-09,semester,3,A,syllabus on file
+    Cascade,GEOG 100,2024-09,semester,3,A,"
+    Cascade,ENGL 111,2025-01,semester,3,A,"
+
+    """
+  expect_stop(
+    rules,
+    text,
+    "transcript: a quoted cell runs past the end of line 3, and a row has to be one line",
+  )
 }
