@@ -1,5 +1,7 @@
+import random
 import ./samples { transcript_of }
 import ./spellings { marks }
+import ./worlds { one_of }
 
 test "columns come in any order, and others are ignored" {
   [attempt] = read(
@@ -30,4 +32,46 @@ test "a college or a course with nothing to see but marks is refused" {
 test "a file with no header isn't taken for an empty transcript" {
   expect read(transcript_of([])).is_empty()
   expect read(each("", "Cascade,PHIL 101,2025-01,quarter,4,A")) fails _
+}
+
+// The courses that are read from a file, or else the complaint about it.
+fn courses_in(text: Str) -> Text {
+  attempts = read(text) catch e { return "{e}" }
+  attempts.map(attempt => attempt.course).join(" ")
+}
+
+test "each line has its own attempt, or the first with an open quote is named" (seed: u64) {
+  var rng = random.new(seed)
+  for _ in 0..20 {
+    ending = one_of(edit rng, ["\n", "\r\n"])
+    var lines = List<Text>(), courses = List<Text>(), open_lines = List<Int>()
+    quoted_column = rng.below(8)
+    for row in 0..rng.between(2, 6) {
+      if rng.below(4) == 0 { lines.push("") }
+
+      var cells =
+        "memo,college,course,term,calendar,credits,grade,notes".split(',').map(cell => copy cell)
+      if row > 0 {
+        note: Text = one_of(edit rng, ["", "seen", `""`, `""""`, `"seen, marked ""final"""`])
+        cells = [note, `"Cascade"`, "C{row}", "2025-01", "quarter", "3", "A", note]
+        courses.push("C{row}")
+      }
+
+      // Two of these in one column would make a valid cell of all that's between them.
+      if rng.below(3) == 0 {
+        cells[quoted_column] = `"`
+        open_lines.push(lines.size + 1)
+      }
+
+      lines.push(cells.join(","))
+    }
+
+    text =
+      "{one_of(edit rng, ["", "\u{feff}"])}{lines.join(ending)}{one_of(edit rng, ["", ending])}"
+    if open_lines.first() is some(line) {
+      expect courses_in(text).contains("line {line}")
+    } else {
+      expect courses_in(text) == courses.join(" ")
+    }
+  }
 }
