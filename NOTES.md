@@ -17,6 +17,8 @@
 11. Credit is refused for a limit only if that limit covers it and has no room left.
 12. A limit never leaves a requirement short when keeping other accepted credit instead would satisfy it, and cost none that's listed before it.
 13. The report marks as by petition all credit that goes to a requirement which the policy doesn't list for its course, and no other.
+14. However fast it's found, the matching is the best one by README.md's goals.
+15. If a report is printed, every line of the transcript that holds an attempt has its own row there.
 
 ## Other rules
 - Colleges, courses, calendars, grades, requirements and limits are compared without regard to case, spaces or characters that can't be seen, such as a soft hyphen. A name that has nothing else is blank. A policy that lists one twice is refused, unless it's a course within one equivalent, or a college or a grade within one limit. So is a policy with an unknown field.
@@ -40,5 +42,6 @@
 - A limit may name a college that's in no equivalent and on no row. It then covers nothing from that college.
 - If several pairs of exceeded limits cross, the message names the first pair in the policy's order.
 - Extra columns in a transcript are ignored. Headings are matched exactly, so `Petition` is an extra column.
+- A quoted cell can't hold a lone carriage return either, since an editor may show that as the end of a line. Blank lines count in a line's number.
 - A decimal is rounded half up to two places, and is only shown beside the exact amount. The notes on rounding try two places, then one, then whole credits, and show the first that misleads. They look at the gap before any waiver.
 - In those notes, each course is rounded by what it didn't give to other requirements, so a split course is rounded in pieces, and elective credit that could have served counts too. What a limit refused is left out. A requirement with no credit gets no note.

@@ -33,6 +33,8 @@ An amount is written as `4`, `4.5`, `2/3` or `2 2/3`, with a fraction in quotes 
 
 The **transcript** is CSV, with a row for each attempt. Its columns are `college`, `course`, `term` (the month it began, as in 2025-01), `calendar`, `credits` and `grade`. It may also have a column `petition`, as under [Petitions](#petitions).
 
+- A row is one line. A quoted cell that runs past the end of its line stops the run with exit 2, in any column or heading, even if it's a real note. The message names the line where that cell begins, counting the file's first as 1. So a ditto mark has to be written as `""""`.
+
 The **policy** is JSON.
 
 | Field | Meaning | Default |

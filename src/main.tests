@@ -53,8 +53,14 @@ test "a mistake in a file is named, and nothing is printed" with scenarios {
 
 test "a name can't add a line to the report, or control the terminal" with scenarios {
   with_examples(() => {
-    write_file("forged", transcript_of(["Cascade,\"X\nSatisfied\u{1b}[2J\",2024-09,quarter,5,B"]))
+    write_file("forged", transcript_of([
+      "Cascade,\"X\u{b}Satisfied\u{1b}[2J\",2024-09,quarter,5,B",
+    ]))
     expect run_command("policy forged").stdout.contains("Cascade X\u{fffd}Satisfied\u{fffd}[2J")
+
+    // Only a name in the policy can have a line feed.
+    write_file("forged", policy_with(`"Arts"`, `"Arts\nSatisfied"`))
+    expect run_command("forged transcript").stdout.contains("Arts\u{fffd}Satisfied")
   })
 }
 

@@ -16,11 +16,36 @@ pub data Attempt {
 
 Attempt is csv.Csv
 
+// A transcript that could be read in more than one way.
+pub type Ambiguity = open_quote(line: Int)
+
+pub Ambiguity is Shown {
+  fn text(self) -> Text {
+    match self {
+      :open_quote(line) =>
+        "a quoted cell runs past the end of line {line}, and a row has to be one line"
+    }
+  }
+}
+
 pub fn read(text: Str) -> List<Attempt> {
+  check_quotes(text)
   csv.decode<Attempt>(text, ',', csv.RecordOptions {
     allow_missing: ["petition"],
     trim_cells: true,
   })
+}
+
+// Fails if a quoted cell runs past the end of its line, or past a lone CR, which looks like one.
+fn check_quotes(text: Str) {
+  for at, line in text.lines() {
+    rows = csv.rows(line, ',') catch e {
+      if e.kind is :unclosed_quote { fail Ambiguity.open_quote(at + 1) }
+      fail csv.ParseError { ..e, line: at + 1 }
+    }
+
+    if rows.any(row => row.any(cell => cell.has('\r'))) { fail Ambiguity.open_quote(at + 1) }
+  }
 }
 
 pub fn Attempt.title(self) -> Text { "{@college} {@course}" }

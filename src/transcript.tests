@@ -75,3 +75,9 @@ test "each line has its own attempt, or the first with an open quote is named" (
     }
   }
 }
+
+test "a real note can't have two lines either, whatever ends the first" {
+  note = "\"seen{each("\n", "\r\n", "\r")}twice\""
+  text = "college,course,term,calendar,credits,grade,notes\nX,C1,2025-01,quarter,3,A,{note}\n"
+  expect read(text) fails Ambiguity.open_quote(2)
+}
