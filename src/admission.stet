@@ -172,6 +172,7 @@ pub fn admit(policy: Policy, attempts: [Attempt]) -> List<Course> {
   }
 
   claim if succeeds { are_rightly_decided(policy, result) }
+  claim if succeeds { has_no_rivals_in_a_term(result) }
   claim if succeeds {
     counts_preferred_attempts(policy, attempts, result.map(course => course.decision))
   }
@@ -246,6 +247,25 @@ pub spec fn counts_preferred_attempts(
           and decisions[passed_over] == :refused(:repeat)
           and equivalent_of(policy, attempt) == equivalent {
         is_preferred(policy, attempts, counted, passed_over)
+      }
+    }
+  }
+}
+
+// Whether the two are in one term, and have the same names of their own.
+pub spec fn is_same_enrollment(one: Attempt, other: Attempt) -> Bool {
+  one.term == other.term
+    and CourseKey.of(one.college, one.course) == CourseKey.of(other.college, other.course)
+}
+
+// Of two rows with the same term, college and course, one is refused for a fault of its own. So
+// they never both count, and neither is refused as a repeat of the other.
+pub spec fn has_no_rivals_in_a_term(courses: [Course]) -> Bool {
+  every at, course in courses {
+    every earlier in 0..at {
+      if is_same_enrollment(courses[earlier].attempt, course.attempt) {
+        course.decision is :refused(:no_credit | :grade | :no_equivalent)
+          or courses[earlier].decision is :refused(:no_credit | :grade | :no_equivalent)
       }
     }
   }

@@ -45,6 +45,10 @@ pub fn evaluate(policy: Policy, attempts: [Attempt]) -> Ledger {
   }
 
   claim if succeeds {
+    admission.has_no_rivals_in_a_term(result.accounts.map(account => account.course))
+  }
+
+  claim if succeeds {
     admission.counts_preferred_attempts(
       policy,
       attempts,
