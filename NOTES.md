@@ -19,6 +19,7 @@
 13. The report marks as by petition all credit that goes to a requirement which the policy doesn't list for its course, and no other.
 14. However fast it's found, the matching is the best one by README.md's goals.
 15. If a report is printed, every line of the transcript that holds an attempt has its own row there.
+16. Two rows with the same term, college and course never both count, and neither is refused as a repeat of the other.
 
 ## Other rules
 - Colleges, courses, calendars, grades, requirements and limits are compared without regard to case, spaces or characters that can't be seen, such as a soft hyphen. A name that has nothing else is blank. A policy that lists one twice is refused, unless it's a course within one equivalent, or a college or a grade within one limit. So is a policy with an unknown field.
@@ -27,7 +28,8 @@
 - A policy is refused if a requirement's `max_waiver` is as large as the requirement.
 - A calendar that has no ratio stops the run, even on a course that would be refused.
 - An attempt with no credits, or with a blank or unlisted grade, is refused. Only a limit refuses part of a course.
-- Of two attempts with equal grades, the later counts. Within one term, the lower row is the later.
+- Of two attempts with equal grades, the later counts. If `same_as` joins two in one term, the lower row is the later.
+- Two rows for a course in one term stop the run even if an attempt in another term would count in place of both. The message spells the course as the lower row does.
 - A retake without an accepted grade never cancels an earlier pass, even under `"latest"`.
 - Credit plays no part in choosing which repeat counts. An A for 2 credits beats a B for 3, even if that leaves a requirement short. Nor do limits: the attempt that counts may be one that a limit refuses, and no other takes its place.
 - An unlisted course counts once, as an elective or by petition, even if its attempts petition for different requirements. Where unlisted courses are refused, an attempt with no petition is refused for that, and never pushes out one that has a petition.

@@ -1,5 +1,6 @@
 // Converts each attempt on a transcript to the receiving college's credit, and decides whether that
 // credit is accepted.
+import time
 import ./fraction { Fraction }
 import ./policy { CourseKey, Equivalent, Policy }
 import ./transcript { Attempt }
@@ -24,6 +25,9 @@ pub fn Course.is_approved_for(self, requirement: Size) -> Bool {
 
 pub data UnknownCalendar { attempt: Attempt }
 pub data UnknownPetition { attempt: Attempt }
+
+// The lower of two rows that could be a lecture and its lab, or one attempt and a copy of it.
+pub data TwiceInOneTerm { attempt: Attempt }
 
 // Whether the course's credit is exactly the attempt's, times its calendar's ratio.
 pub spec fn is_converted(policy: Policy, course: Course) -> Bool {
@@ -152,12 +156,41 @@ fn limit_repeats(alone: [Decision], order: [Int]) -> List<Decision> {
   decisions
 }
 
+// Whether the attempt has credit, an accepted grade and a course that the policy takes.
+spec fn could_count(policy: Policy, attempt: Attempt) -> Bool {
+  attempt.credits.numerator.value() > 0
+    and policy.grade_rank(attempt.grade) is not none
+    and equivalent_of(policy, attempt) is not none
+}
+
+pub spec fn has_course_twice_in_a_term(policy: Policy, attempts: [Attempt]) -> Bool {
+  any at, attempt in attempts {
+    could_count(policy, attempt) and any earlier in 0..at {
+      could_count(policy, attempts[earlier]) and is_same_enrollment(attempts[earlier], attempt)
+    }
+  }
+}
+
+fn check_terms(policy: Policy, attempts: [Attempt]) {
+  claim fails == has_course_twice_in_a_term(policy, attempts)
+
+  var seen = Set<(time.YearMonth, CourseKey)>()
+  for attempt in attempts {
+    if decide_alone(policy, attempt) is :refused(_) { continue }
+
+    course = CourseKey.of(attempt.college, attempt.course)
+    if not seen.add((attempt.term, course)) { fail TwiceInOneTerm { attempt } }
+  }
+}
+
 // Returns a Course for each attempt, in the same order.
 pub fn admit(policy: Policy, attempts: [Attempt]) -> List<Course> {
-  claim fails == any attempt in attempts {
+  spec has_unknown_name = any attempt in attempts {
     policy.ratio(attempt.calendar) is none
       or (attempt.has_petition() and policy.find_requirement(attempt.petition) is none)
   }
+
+  claim fails == (has_unknown_name or has_course_twice_in_a_term(policy, attempts))
 
   claim if succeeds {
     result.size == attempts.size and every at, course in result {
@@ -196,6 +229,8 @@ pub fn admit(policy: Policy, attempts: [Attempt]) -> List<Course> {
     credits = attempt.credits.times(ratio)
     courses.push(Course { attempt, credits, petition, decision: decisions[at] })
   }
+
+  check_terms(policy, attempts)
 
   prove courses.map(course => course.decision) == decisions
   courses

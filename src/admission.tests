@@ -49,8 +49,13 @@ test "of equal grades the later counts, and in one term the lower row is the lat
   fall = "Cascade,MATH 151,2025-09,quarter,3,B"
   winter = "Cascade,MATH 151,2025-01,quarter,3,B"
   expect outcomes(preferring("best_grade"), [fall, winter]) == ["2", "repeat"]
-  expect outcomes(preferring(each("best_grade", "latest")), [fall, fall]) == ["repeat", "2"]
-  expect outcomes(preferring("first"), [fall, fall]) == ["2", "repeat"]
+
+  at_once: List<Str> = [
+    "Cascade,PHIL 101,2025-09,quarter,3,B",
+    "Lakeside,PHI 100,2025-09,quarter,3,B",
+  ]
+  expect outcomes(preferring(each("best_grade", "latest")), at_once) == ["repeat", "2"]
+  expect outcomes(preferring("first"), at_once) == ["2", "repeat"]
 }
 
 test "an attempt that earns nothing doesn't push out one that does" {
@@ -65,8 +70,11 @@ test "an attempt that earns nothing doesn't push out one that does" {
 }
 
 test "a repeatable course counts up to its limit" {
-  row = "Lakeside,PED 100,2025-01,semester,1,P"
-  expect outcomes(preferring("first"), [row, row, row]) == ["1", "1", "repeat"]
+  expect outcomes(preferring("first"), [
+    "Lakeside,PED 100,2024-09,semester,1,P",
+    "Lakeside,PED 100,2025-01,semester,1,P",
+    "Lakeside,PED 100,2025-09,semester,1,P",
+  ]) == ["1", "1", "repeat"]
 }
 
 test "the same course at two colleges is a repeat, but two parts of a sequence aren't" {
@@ -82,7 +90,8 @@ test "an unlisted elective counts once" {
   lenient = policy_with(`"calendars"`, `"unlisted_courses": "elective", "calendars"`)
   welding = "Cascade,WELD 100,2025-01,quarter,3,A"
   pottery = "Cascade,ART 130,2025-01,quarter,3,A"
-  expect outcomes(lenient, [welding, pottery, welding]) == ["repeat", "2", "2"]
+  retake = "Cascade,WELD 100,2025-04,quarter,3,A"
+  expect outcomes(lenient, [welding, pottery, retake]) == ["repeat", "2", "2"]
 }
 
 test "a space that can't be seen doesn't disguise a repeat" {
@@ -113,11 +122,11 @@ test "however both files spell a course, it counts just as often as it may" (see
     .replace(`"calendars"`, `"unlisted_courses": "elective", "calendars"`)
 
   var rows = List<Text>(), expected = List<Text>(), taken = List<(Str, Str)>()
-  for _ in 0..30 {
+  for year in 2000..2030 {
     college = one_of(edit rng, ["St Marys", "St Mary"])
     course = one_of(edit rng, ["6.01", "60.1", "601", "MATH 141", "MATH& 141"])
     rows.push(
-      "\"{respelled(edit rng, college)}\",\"{respelled(edit rng, course)}\",2025-01,semester,3,A"
+      "\"{respelled(edit rng, college)}\",\"{respelled(edit rng, course)}\",{year}-01,semester,3,A"
     )
 
     times = if college == "St Marys" and course == "6.01" { 2 } else { 1 }
@@ -127,6 +136,34 @@ test "however both files spell a course, it counts just as often as it may" (see
   }
 
   expect outcomes(lenient, rows.map(row => row[..])) == expected
+}
+
+test "two rows in one term stop the run, however they're spelled and whatever else counts" (
+  seed: u64,
+) {
+  var rng = random.new(seed)
+  lenient = preferring(one_of(edit rng, ["best_grade", "first", "latest"]))
+    .replace(`"calendars"`, `"unlisted_courses": "elective", "calendars"`)
+  course = one_of(edit rng, ["PHI 100", "PED 100", "WELD 1.01"])
+  var rows = [("2024-09", "A"), ("2025-01", "B"), ("2025-01", "C"), ("2025-09", "A")].map(
+    ((term, grade)) => {
+      "\"{respelled(edit rng, "Lakeside")}\",\"{respelled(edit rng, course)}\",{term},semester,3,{grade}"
+    }
+  )
+
+  rng.shuffle(edit rows)
+  expect outcomes(lenient, rows.map(row => row[..])) fails TwiceInOneTerm { .. }
+}
+
+test "an unlisted course is in a term twice only if both rows have a petition" {
+  petitioned = "Cascade,WELD 100,2025-01,quarter,3,A,Arts"
+  plain = "Cascade,WELD 100,2025-01,quarter,3,A,"
+  expect outcomes_in(policy_text(), transcript_with_petitions([plain, petitioned]))
+    == ["no_equivalent", "2"]
+  expect outcomes_in(
+    policy_text(),
+    transcript_with_petitions(["{plain}Writing", petitioned]),
+  ) fails TwiceInOneTerm { .. }
 }
 
 // The position of the requirement that a petition names, on a row that has this grade.

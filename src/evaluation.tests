@@ -66,10 +66,12 @@ test "an empty transcript has no matches" { expect matches(policy_text(), []).is
 
 // Each row's elective credit, if this much may be kept in all. The first row meets Arts.
 fn electives_within(credits: Str) -> List<Text> {
-  books = evaluated(policy_limited_by("\{\"name\": \"All\", \"credits\": \"{credits}\"}"), [
+  lenient = policy_limited_by("\{\"name\": \"All\", \"credits\": \"{credits}\"}")
+    .replace(`"calendars"`, `"unlisted_courses": "elective", "calendars"`)
+  books = evaluated(lenient, [
     "Cascade,MUSC 140,2025-09,semester,4,A",
     "Lakeside,PED 100,2025-01,semester,2,P",
-    "Lakeside,PED 100,2025-01,semester,2,A",
+    "Lakeside,PED 101,2025-01,semester,2,A",
   ])
   books.accounts.map(account => "{books.scale.credits(account.elective)}")
 }

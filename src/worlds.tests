@@ -91,6 +91,7 @@ pub fn enrolled(
   }
 
   rng.shuffle(edit rows)
+  separate_terms(edit rows)
   World {
     parts_per_credit: one_of(edit rng, [1, 2, 3, 3, 4, 6, 10, 12]),
     repeats: one_of(edit rng, Rule.all),
@@ -103,6 +104,17 @@ pub fn enrolled(
 fn Row.has_passed(self) -> Bool { @parts > 0 and accepted_grades.has(@grade) }
 
 fn Row.is_approved(self) -> Bool { @class is not none or @petition is not none }
+
+// Two rows that could count stop the run if they have the same term, college and course. So this
+// moves the lower one to a later month.
+fn separate_terms(edit rows: [Row]) {
+  var taken = Set<(Int, Text, Text)>()
+  for edit row in rows {
+    if row.has_passed() and row.is_approved() {
+      while not taken.add((row.month, row.college, row.course())) { row.month += 1 }
+    }
+  }
+}
 
 // A class is the same at either college, but each college's unlisted course is its own.
 fn Row.is_same_course(self, other: Row) -> Bool {
@@ -186,6 +198,8 @@ pub fn World.draw_petitions(edit self, edit rng: random.Rng) {
     if rng.below(6) == 0 { row.class = none }
     if rng.below(2) == 0 { row.petition = rng.below(@goals.size) }
   }
+
+  separate_terms(edit @rows)
 }
 
 // Gives the world one to three caps, most of which are exceeded. They may cross.
