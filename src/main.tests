@@ -954,3 +954,38 @@ test "a row that's refused anyway, or has another name, may share a term" with s
       16         4        0         12
     """)
 }
+
+// Expects these headings to give the same report as the plain ones do, and that it has this text.
+fn expect_same_report(headings: Str, plain: Str, row: Str, text: Str) {
+  scenarios.run(main, autostart: false, () => {
+    write_file("policy", rules_with(writing_rules))
+    write_file("typed", "{headings}\n{row}\n")
+    write_file("plain", "{plain}\n{row}\n")
+    stdout = run_command("policy plain").stdout
+    expect stdout.contains(text)
+    expect run_command("policy typed") == CommandResult { stdout }
+  })
+}
+
+test "a column headed Petition holds petitions" with scenarios {
+  expect_same_report(
+    "college,course,term,calendar,credits,grade,Petition",
+    "college,course,term,calendar,credits,grade,petition",
+    "Cascade,JOUR 110,2024-09,quarter,5,B,Writing",
+    "3 to Writing (by petition); 1/3 elective",
+  )
+}
+
+test "the other headings may have capitals too" with scenarios {
+  expect_same_report(
+    "College,COURSE,Term,Calendar,Credits,Grade,Notes",
+    "college,course,term,calendar,credits,grade,notes",
+    `Cascade,ENGL 111,2024-09,semester,3,A,"seen, marked ""final"""`,
+    "3 to Writing",
+  )
+}
+
+test "two headings for one column stop the run" with scenarios {
+  text = "college,course,term,calendar,credits,grade,Grade\nCascade,ENGL 111,2024-09,semester,3,A,F"
+  expect_stop(rules_with(writing_rules), text, `transcript: two headings name the column "grade"`)
+}
