@@ -1,6 +1,6 @@
 import random
 import ./samples { transcript_of }
-import ./spellings { marks }
+import ./spellings { characters_in, marks, unseen_kinds }
 import ./worlds { one_of }
 
 test "columns come in any order, and others are ignored" {
@@ -80,4 +80,39 @@ test "a real note can't have two lines either, whatever ends the first" {
   note = "\"seen{each("\n", "\r\n", "\r")}twice\""
   text = "college,course,term,calendar,credits,grade,notes\nX,C1,2025-01,quarter,3,A,{note}\n"
   expect read(text) fails Ambiguity.open_quote(2)
+}
+
+const headings: List<Text> = [
+  "college", "course", "term", "calendar", "credits", "grade", "petition",
+]
+
+const full_row = "Cascade,JOUR 110,2024-09,quarter,5,B,Writing"
+
+// The heading in any mix of cases, with spaces and characters that can't be seen.
+fn retyped(edit rng: random.Rng, heading: Str) -> Text {
+  var letters = heading.char_list().map(letter => one_of(edit rng, [letter, letter.upper_ascii()]))
+  for _ in 0..rng.below(3) {
+    unseen = one_of(edit rng, characters_in(one_of(edit rng, unseen_kinds)))
+    if unseen is not '\n' | '\r' { letters.insert(rng.below(letters.size + 1), unseen) }
+  }
+
+  typed = letters.map(letter => "{letter}").join("")
+  if rng.below(4) == 0 { "\"{typed}\"" } else { typed }
+}
+
+test "every column is read however its heading is typed, and can't be given twice" (seed: u64) {
+  var rng = random.new(seed)
+  header = "\n".repeat(rng.below(3)) + headings.map(heading => retyped(edit rng, heading)).join(",")
+  expect read("{header}\n{full_row}") == read("{headings.join(",")}\n{full_row}")
+
+  for heading in headings {
+    expect courses_in("{header},{retyped(edit rng, heading)}\n{full_row},")
+      == "two headings name the column \"{heading}\""
+  }
+}
+
+test "any other heading is an extra column, and two of those may differ only in case" {
+  other = each("Petitions", "peti-tion", "petition.", "pétition")
+  text = "{headings[..6].join(",")},{other},notes,Notes\n{full_row},,"
+  expect read(text).map(attempt => attempt.petition) == [""]
 }
