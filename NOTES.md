@@ -43,7 +43,7 @@
 - Where several matchings are equally good, terms don't choose among them. So which course a limit refuses can depend on the one that's found, but how much is kept in all can't.
 - A limit may name a college that's in no equivalent and on no row. It then covers nothing from that college.
 - If several pairs of exceeded limits cross, the message names the first pair in the policy's order.
-- Extra columns in a transcript are ignored. Headings are matched exactly, so `Petition` is an extra column.
+- Two extra columns in a transcript stop the run if their headings are exactly the same, and aren't empty.
 - A quoted cell can't hold a lone carriage return either, since an editor may show that as the end of a line. Blank lines count in a line's number.
 - A decimal is rounded half up to two places, and is only shown beside the exact amount. The notes on rounding try two places, then one, then whole credits, and show the first that misleads. They look at the gap before any waiver.
 - In those notes, each course is rounded by what it didn't give to other requirements, so a split course is rounded in pieces, and elective credit that could have served counts too. What a limit refused is left out. A requirement with no credit gets no note.

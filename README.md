@@ -33,6 +33,7 @@ An amount is written as `4`, `4.5`, `2/3` or `2 2/3`, with a fraction in quotes 
 
 The **transcript** is CSV, with a row for each attempt. Its columns are `college`, `course`, `term` (the month it began, as in 2025-01), `calendar`, `credits` and `grade`. It may also have a column `petition`, as under [Petitions](#petitions).
 
+- All seven headings are recognized without regard to case, spaces or invisible characters. Two that name the same one of the seven stop the run with exit 2. Any other heading, even `Petitions`, is an extra column, and is ignored.
 - A row is one line. A quoted cell that runs past the end of its line stops the run with exit 2, in any column or heading, even if it's a real note. The message names the line where that cell begins, counting the file's first as 1. So a ditto mark has to be written as `""""`.
 - Two rows with the same term, college and course stop the run with exit 2, whatever `times` allows. They could be a lecture and its lab, or a row that was pasted twice, so put the credit on one row or remove the copy. It compares the rows' own [names](#which-names-are-the-same), without `same_as`, and leaves out any row that's refused for its credits, its grade or having no equivalent.
 

@@ -91,7 +91,7 @@ pub fn CourseKey.of(college: Str, course: Str) -> CourseKey {
 }
 
 // "MATH 151" and "math151" have the same key.
-fn key(name: Str) -> Text {
+pub fn key(name: Str) -> Text {
   var visible = ""
   for letter in name.chars {
     if is_visible(letter) { visible.push_char(letter) }
