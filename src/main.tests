@@ -989,3 +989,11 @@ test "two headings for one column stop the run" with scenarios {
   text = "college,course,term,calendar,credits,grade,Grade\nCascade,ENGL 111,2024-09,semester,3,A,F"
   expect_stop(rules_with(writing_rules), text, `transcript: two headings name the column "grade"`)
 }
+
+test "a C- whose minus is a soft hyphen stops the run, and doesn't pass as a C" with scenarios {
+  expect_stop(
+    rules_with(writing_rules),
+    transcript_of(["Cascade,ENGL 111,2024-09,semester,3,C\u{ad}"]),
+    "transcript: grade: has a soft hyphen (U+00AD), which may or may not be a minus, on line 2",
+  )
+}
