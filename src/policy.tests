@@ -184,6 +184,16 @@ test "no character that can't be seen makes a grade differ" {
   for unseen in characters_in(each(unseen_kinds)) { expect policy.grade_rank("A{unseen}-") == 1 }
 }
 
+test "a soft hyphen anywhere in a grade is named, in either list of grades" {
+  plain = each("", "P", "B-", "F")
+  at = each(0..=plain.size)
+  grade = "\"{plain[..at]}{each("\u{ad}", `\u00ad`)}{plain[at..]}\""
+  problem = "has a soft hyphen (U+00AD), which may or may not be a minus"
+  expect complaint(`"P"`, grade) == "\"accepted_grades[7]\": {problem}"
+  expect limit_complaint("\{\"name\": \"L\", \"credits\": 1, \"grades\": [\"A\", {grade}]}")
+    == "\"limits[0].grades[1]\": {problem}"
+}
+
 test "a grade can't get two ranks by having two dashes" {
   for minus in dashes() {
     expect complaint(`"P"`, "\"B{minus}\"") == "the grade \"B{minus}\" is listed twice"

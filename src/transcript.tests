@@ -116,3 +116,11 @@ test "any other heading is an extra column, and two of those may differ only in 
   text = "{headings[..6].join(",")},{other},notes,Notes\n{full_row},,"
   expect read(text).map(attempt => attempt.petition) == [""]
 }
+
+test "a soft hyphen anywhere in a grade is named, even on a row that would be refused" {
+  grade = each("", "A", "B-", "F")
+  at = each(0..=grade.size)
+  row = "Cascade,PHIL 101,2025-01,quarter,{each(0, 4)},{grade[..at]}\u{ad}{grade[at..]}"
+  expect courses_in(transcript_of(["Cascade,ART 100,2025-01,quarter,4,A", row]))
+    == "grade: has a soft hyphen (U+00AD), which may or may not be a minus, on line 3"
+}
