@@ -22,7 +22,7 @@
 16. Two rows with the same term, college and course never both count, and neither is refused as a repeat of the other.
 
 ## Other rules
-- Colleges, courses, calendars, grades, requirements and limits are compared without regard to case, spaces or characters that can't be seen, such as a soft hyphen. A name that has nothing else is blank. A policy that lists one twice is refused, unless it's a course within one equivalent, or a college or a grade within one limit. So is a policy with an unknown field.
+- Colleges, courses, calendars, grades, requirements and limits are compared without regard to case, spaces or characters that can't be seen, such as a soft hyphen anywhere but in a grade. A name that has nothing else is blank. A policy that lists one twice is refused, unless it's a course within one equivalent, or a college or a grade within one limit. So is a policy with an unknown field.
 - A policy that accepts `B-` with two kinds of dash lists that grade twice, and is refused.
 - The digits that a mark keeps apart are 0 to 9 in any script. A Roman numeral or a superscript isn't one.
 - A policy is refused if a requirement's `max_waiver` is as large as the requirement.

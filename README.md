@@ -61,6 +61,7 @@ A *dash* is any of Unicode's dash punctuation, which includes the plain hyphen, 
 - In a college's name or a course's code, marks are ignored. `St. Mary's` is `St Marys`, and `MATH-151` is `MATH 151`. One with nothing to see but marks is blank, and stops the run.
 - The exception is marks between two digits. They keep the digits apart, and any run of them is the same as any other. `6.01`, `6-01` and `6 - 01` are one course, `60.1` is another, and `601` is a third. A space alone isn't a mark, so `6 01` is `601`.
 - In a grade, every dash is the same as a hyphen, and no mark is ignored. `B−` is `B-`, and never `B`.
+- A soft hyphen (U+00AD) may or may not be a minus. So one in any grade, in either file, stops the run with exit 2, even on a row that would be refused. The message says where it is. Other names ignore it.
 - In a calendar, a requirement or a limit's name, marks count like any other character.
 
 **Any other difference in spelling makes another course,** unless `same_as` joins them. So `MATH& 141` isn't `MATH 141`, and `Saint Mary's` isn't `St. Mary's`. A repeat under such a spelling counts again if unlisted courses are electives.

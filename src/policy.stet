@@ -9,6 +9,12 @@ pub type Name = Text where not key(it).is_empty(), "can't be blank"
 // A college's name or a course's code.
 pub type CatalogName = Text where not catalog_key(it).is_empty(), "can't be blank"
 
+// Other names ignore a soft hyphen, but that could make a C of a C-.
+pub type Grade = Text
+  where not it.contains("\u{ad}"), "has a soft hyphen (U+00AD), which may or may not be a minus"
+
+type ListedGrade = Grade where not key(it).is_empty(), "can't be blank"
+
 type Positive = Fraction where not it.is_zero(), "must be more than 0"
 
 type Times = Int where it >= 1
@@ -22,7 +28,7 @@ pub type Unlisted = refused | elective
 // The policy as the evaluator writes it.
 data PolicyFile is Json {
   calendars: Map<Text, Positive>,
-  accepted_grades: List<Name>,
+  accepted_grades: List<ListedGrade>,
   unlisted_courses: Unlisted = :refused,
   repeats: Repeats = :best_grade,
   may_split: Bool = false,
@@ -44,7 +50,12 @@ data EquivalentLine {
   same_as: List<CourseName> = [],
 }
 
-data LimitLine { name: Name, credits: Fraction, colleges: List<CatalogName>?, grades: List<Name>? }
+data LimitLine {
+  name: Name,
+  credits: Fraction,
+  colleges: List<CatalogName>?,
+  grades: List<ListedGrade>?,
+}
 
 // A gap of up to `max_waiver` is waived.
 pub data Requirement { name: Text, credits: Fraction, max_waiver: Fraction }

@@ -87,6 +87,8 @@ test "no character that can't be seen makes a name differ, wherever it is" {
 
 test "a name with nothing to see is blank, so it can't make a blank grade pass" {
   for unseen in characters_in(each(unseen_kinds)) {
+    if unseen == '\u{ad}' { continue }  // This has a message of its own, which is tested below.
+
     expect complaint(`"P"`, json.encode("{unseen}")) == `"accepted_grades[7]": can't be blank`
   }
 }

@@ -2,7 +2,7 @@
 import csv
 import time
 import ./fraction { Fraction }
-import ./policy { CatalogName, Name, key }
+import ./policy { CatalogName, Grade, Name, key }
 
 pub data Attempt {
   college: CatalogName,
@@ -10,7 +10,7 @@ pub data Attempt {
   term: time.YearMonth,
   calendar: Name,
   credits: Fraction,    // as the college that taught the course counts them
-  grade: Text,          // blank for a course that's still in progress
+  grade: Grade,         // blank for a course that's still in progress
   petition: Text = "",  // a requirement that this row alone is approved for, or blank
 }
 
