@@ -171,15 +171,30 @@ pub spec fn has_course_twice_in_a_term(policy: Policy, attempts: [Attempt]) -> B
   }
 }
 
+data Enrollment { term: time.YearMonth, course: CourseKey }
+
+fn Enrollment.of(attempt: Attempt) -> Enrollment {
+  Enrollment { term: attempt.term, course: CourseKey.of(attempt.college, attempt.course) }
+}
+
 fn check_terms(policy: Policy, attempts: [Attempt]) {
   claim fails == has_course_twice_in_a_term(policy, attempts)
 
-  var seen = Set<(time.YearMonth, CourseKey)>()
-  for attempt in attempts {
-    if decide_alone(policy, attempt) is :refused(_) { continue }
+  var seen = Set<Enrollment>()
+  for at, attempt in attempts {
+    invariant not has_course_twice_in_a_term(policy, attempts[..at])
+    invariant every done in 0..at {
+      if could_count(policy, attempts[done]) { seen.has(Enrollment.of(attempts[done])) }
+    }
 
-    course = CourseKey.of(attempt.college, attempt.course)
-    if not seen.add((attempt.term, course)) { fail TwiceInOneTerm { attempt } }
+    invariant every each in seen {
+      any done in 0..at {
+        could_count(policy, attempts[done]) and Enrollment.of(attempts[done]) == each
+      }
+    }
+
+    if decide_alone(policy, attempt) is :refused(_) { continue }
+    if not seen.add(Enrollment.of(attempt)) { fail TwiceInOneTerm { attempt } }
   }
 }
 
