@@ -1,7 +1,7 @@
 # Notes
 
 ## Open questions about the spec
-- Should a petition follow a course to its retake? Today it doesn't. Repeats are decided without regard to what a petition names, so if the row that has it is refused as a repeat, the attempt that counts needs a petition of its own.
+None.
 
 ## Rules that must always hold
 1. All of a course's converted credit is accounted for, exactly, as applied, elective or refused.

@@ -76,7 +76,17 @@ Python's `fractions` module routes the credit, and moves earlier matches when th
 3. Make the waivers small.
 4. Make the shortfalls small.
 
-Credit that's left over is elective, as far as any limits allow. With splitting allowed, 600 courses take a few seconds. Keeping courses whole takes a search, which has no time limit and never settles for less than the best. A transcript of up to 60 courses usually takes a few seconds at most, though a rare one takes a minute or more. A hundred courses that each fit six requirements can take too long to wait for.
+Credit that's left over is elective, as far as any limits allow. With splitting allowed, 600 courses take a few seconds. Keeping courses whole takes a search, which has no time limit and never settles for less than the best. Nothing is printed meanwhile.
+
+These times are for drawn students in a 120-credit degree, run four at a time on four cores. They had whole courses at ratios of 1, 0.667 and 0.833. Each course fit free electives and some other requirements, and most students had a limit of 12 on P grades.
+
+| Credits | Requirements | Students | Half took under | Over 10 s | Slowest |
+|-|-|-|-|-|-|
+| 120 to 135 | 5 | 1,000 | 0.1 s | 0 | 2 s |
+| 118 to 121 | 5 | 300 | 0.1 s | 4 | 46 s |
+| 120 to 135 | 9 to 12 | 100 | 0.5 s | 6 | stopped at 60 s |
+
+**What stays slow** is an occasional student who has almost exactly the degree's credit, so that thousandths of a credit decide what's best. One in another draw took three minutes. So is an occasional degree of nine or more requirements. And a hundred courses that each fit six requirements can take too long to wait for: none of 12 finished in 30 s.
 
 ## Petitions
 To approve a course for one student alone, name one requirement in that row's `petition` cell, and leave the other rows' cells blank.
@@ -140,7 +150,8 @@ These hold for every report that's printed, whatever the Python answers. They do
 
 **Which credit counts.**
 - No report is printed if a petition names no requirement.
-- Every attempt on the transcript is evaluated once. Its converted credit is exactly what was earned times its calendar's ratio.
+- Two rows with the same term, college and course never both count, and neither is refused as a repeat of the other.
+- Every attempt that's read from the transcript is evaluated once. Its converted credit is exactly what was earned times its calendar's ratio.
 - An attempt is accepted only if it earned credit, has an accepted grade, and either has a petition or is of a course that the policy takes. The reason for a refusal is the first of those that it lacks, or else that it's a repeat.
 - A course counts at most as many `times` as its equivalent allows, or once if it has none. No attempt is refused as a repeat unless that many others count.
 - The attempts that count are the first, the latest or the best graded, as the policy says. Of equal grades the later counts, and within a term the lower row is the later.
@@ -173,11 +184,13 @@ These hold for every report that's printed, whatever the Python answers. They do
   - So are ones of 20 to 40 courses and a dozen requirements, where each course fits up to three requirements that are neighbors in a hidden order.
   - At that size, where courses fit any three, it's only tested that every requirement is met when that's possible.
   - Ones of 20 to 30 whole courses, which each fit many of six to nine requirements, are compared with a model too, and each has to finish within a minute.
+  - A hundred students for a full degree, at decimal ratios, are each built around a best matching, and have to reach its totals within a minute. Two more have 10 seconds each.
+  - Quick trades of courses settle most transcripts, so the full search is also compared with a model while they're turned off.
   - With up to three limits, small ones are compared with a model that tries every way of giving any part of each course. So it's tested, and not proved, that a limit never leaves a requirement short when keeping other credit would satisfy it.
   - So are small ones that have petitions, with and without limits.
   - With three limits and up to 60 courses, it's only tested that every requirement is met, within a minute, when there's just enough room.
 - That no overlap stops the run unless two exceeded limits cross.
-- Decoding the two files, and refusing a policy that contradicts itself.
+- Decoding the two files, and refusing a policy that contradicts itself. That includes giving each line of the transcript its own row, recognizing its headings, and stopping at a soft hyphen in a grade.
 - Which names and grades are the same. Drawn spellings of a course have to count as one course, and different names have to stay apart. Grades are tried with all of Unicode's dashes, other punctuation and symbols.
 - The report's text. Every cell of drawn reports is read back, and compared with one that's worked out separately.
 - Which requirements get a note on rounding, and the note's figures and wording. They're compared with a model, on transcripts that have split courses and petitions.
