@@ -1,71 +1,92 @@
-// These tests run the real main, and the real Python, on a simulated machine.
+// Runs the real main, and the real Python, on a simulated machine.
 import server/scenarios { CommandResult, run_command, start_command, write_file }
 import ./router { Router }
 import ./samples {
-  policy_limited_by, policy_text, policy_with, transcript_of, transcript_with_petitions,
+  policy_limited_by, policy_of, policy_text, policy_with, report_text, transcript_of,
+  transcript_text, transcript_with_petitions, writing_fields,
 }
 
-const example_transcript: [u8] = embed "../examples/transcript.csv"
-const example_report: [u8] = embed "../examples/report.txt"
-
-fn with_examples(scene: fn()) {
+// Plays the scene on a machine that has these two files, named "policy" and "transcript".
+fn with_files(policy_json: Str, transcript_csv: Str, scene: fn()) {
   scenarios.run(main, autostart: false, () => {
-    write_file("policy", policy_text())
-    write_file("transcript", example_transcript)
+    write_file("policy", policy_json)
+    write_file("transcript", transcript_csv)
     scene()
   })
 }
 
-fn expect_refusal(arguments: Str, message: Str) {
-  expect run_command(arguments)
+// Runs the command on these two files. Most tests want `expect_report` or `expect_stop` instead.
+pub fn result_of(policy_json: Str, transcript_csv: Str) -> CommandResult {
+  var outcome: CommandResult? = none
+  with_files(policy_json, transcript_csv, () => { outcome = run_command("policy transcript") })
+  outcome else panic("the scene was played")
+}
+
+// Expects success, and exactly these lines. The last is given without its line feed.
+pub fn expect_report(policy_json: Str, transcript_csv: Str, lines: Str) {
+  expect result_of(policy_json, transcript_csv) == CommandResult { stdout: "{lines}\n" }
+}
+
+// Expects a mistake in the input to stop the run with this message, and with no report.
+pub fn expect_stop(policy_json: Str, transcript_csv: Str, message: Str) {
+  expect result_of(policy_json, transcript_csv)
     == CommandResult { exit_code: 2, stderr: "credit-matcher: {message}\n" }
 }
 
 test "the example prints its report" with scenarios {
-  with_examples(() => {
-    expect run_command("policy transcript") == CommandResult { stdout: example_report.utf8_lossy() }
+  expect_report(policy_text(), transcript_text(), report_text())
+}
+
+test "a missing file is named, and nothing is printed" with scenarios {
+  with_files(policy_text(), transcript_text(), () => {
+    expect run_command("policy absent")
+      == CommandResult { exit_code: 2, stderr: "credit-matcher: absent: no such file or folder\n" }
   })
 }
 
 test "a mistake in a file is named, and nothing is printed" with scenarios {
-  with_examples(() => {
-    expect_refusal("policy absent", "absent: no such file or folder")
+  expect_stop(
+    policy_with(`"2/3"`, "0"),
+    transcript_text(),
+    `policy: "calendars.quarter": must be more than 0`,
+  )
+  expect_stop(policy_with(`"P"`, `"A"`), transcript_text(), `policy: the grade "A" is listed twice`)
+  expect_stop(
+    policy_text(),
+    transcript_of(["Cascade,MATH 151,2024-09,quarter,-5,B"]),
+    "transcript: credits: must be a number that isn't negative, such as 4, 4.5, 2/3 or 2 2/3, on line 2",
+  )
+  expect_stop(
+    policy_text(),
+    transcript_of(["Cascade,MATH 151,2024-09,block,5,B"]),
+    `Cascade MATH 151: the policy has no ratio for the calendar "block"`,
+  )
+}
 
-    write_file("zero", policy_with(`"2/3"`, "0"))
-    expect_refusal("zero transcript", `zero: "calendars.quarter": must be more than 0`)
-
-    write_file("twice", policy_with(`"P"`, `"A"`))
-    expect_refusal("twice transcript", `twice: the grade "A" is listed twice`)
-
-    write_file("negative", transcript_of(["Cascade,MATH 151,2024-09,quarter,-5,B"]))
-    expect_refusal(
-      "policy negative",
-      "negative: credits: must be a number that isn't negative, such as 4, 4.5, 2/3 or 2 2/3, on line 2",
-    )
-
-    write_file("block", transcript_of(["Cascade,MATH 151,2024-09,block,5,B"]))
-    expect_refusal(
-      "policy block",
-      `Cascade MATH 151: the policy has no ratio for the calendar "block"`,
-    )
+test "a message calls a file by the name that it was given" with scenarios {
+  (arguments, contents) = each(
+    ("other transcript", policy_with(`"2/3"`, "0")),
+    ("other transcript", policy_with(`"P"`, `"A"`)),
+    ("policy other", transcript_of(["Cascade,MATH 151,2024-09,quarter,-5,B"])),
+  )
+  with_files(policy_text(), transcript_text(), () => {
+    write_file("other", contents)
+    expect run_command(arguments).stderr.starts_with("credit-matcher: other: ")
   })
 }
 
 test "a name can't add a line to the report, or control the terminal" with scenarios {
-  with_examples(() => {
-    write_file("forged", transcript_of([
-      "Cascade,\"X\u{b}Satisfied\u{1b}[2J\",2024-09,quarter,5,B",
-    ]))
-    expect run_command("policy forged").stdout.contains("Cascade X\u{fffd}Satisfied\u{fffd}[2J")
+  forged_course = transcript_of(["Cascade,\"X\u{b}Satisfied\u{1b}[2J\",2024-09,quarter,5,B"])
+  expect result_of(policy_text(), forged_course).stdout
+    .contains("Cascade X\u{fffd}Satisfied\u{fffd}[2J")
 
-    // Only a name in the policy can have a line feed.
-    write_file("forged", policy_with(`"Arts"`, `"Arts\nSatisfied"`))
-    expect run_command("forged transcript").stdout.contains("Arts\u{fffd}Satisfied")
-  })
+  // Only a name in the policy can have a line feed.
+  forged_requirement = policy_with(`"Arts"`, `"Arts\nSatisfied"`)
+  expect result_of(forged_requirement, transcript_text()).stdout.contains("Arts\u{fffd}Satisfied")
 }
 
 test "a report that can't be written is a failure" with scenarios {
-  with_examples(() => {
+  with_files(policy_text(), transcript_text(), () => {
     process = start_command("policy transcript")
     process.close_output()
     expect process.wait_for_exit(1m) == 3
@@ -73,63 +94,46 @@ test "a report that can't be written is a failure" with scenarios {
 }
 
 test "a matching that breaks a rule is a failure, and nothing is printed" with scenarios {
-  with_examples(() => {
-    Router.route.answer_next([])
-    expect run_command("policy transcript") == CommandResult {
-      exit_code: 1,
-      stderr: "credit-matcher: the matching went wrong, so it isn't shown: credit was left elective that a requirement needs\n",
-    }
-  })
+  Router.route.answer_next([])
+  expect result_of(policy_text(), transcript_text()) == CommandResult {
+    exit_code: 1,
+    stderr: "credit-matcher: the matching went wrong, so it isn't shown: credit was left elective that a requirement needs\n",
+  }
 }
 
 const math_151 = `{"college": "Cascade", "course": "MATH 151", "toward": ["Calculus"]}`
 
 // A policy that only requires 3 credits of Calculus.
 fn calculus_policy(equivalents: Str, unlisted: Str = "elective") -> Text {
+  fields = """
+    "unlisted_courses": "{unlisted}",
+    "requirements": [\{"name": "Calculus", "credits": 3}], "equivalents": [{equivalents}]
+    """
+  policy_of(fields, grades: `"A", "B+", "B", "B-", "C"`)
+}
+
+// How the report begins, when that requirement is met.
+const calculus_met = """
+  Satisfied
+    Requirement  Needs  Applied  Waived
+    Calculus     3      3
+
+  Remaining
+    none
+
+  Where rounding each course would mislead
+    none
   """
-    \{
-      "calendars": \{"semester": 1, "quarter": "2/3"},
-      "accepted_grades": ["A", "B+", "B", "B-", "C"], "unlisted_courses": "{unlisted}",
-      "requirements": [\{"name": "Calculus", "credits": 3}], "equivalents": [{equivalents}]
-    }
-    """
-}
-
-fn with_files(rules: Str, rows: [Str], scene: fn()) {
-  scenarios.run(main, autostart: false, () => {
-    write_file("policy", rules)
-    write_file("transcript", transcript_of(rows))
-    scene()
-  })
-}
-
-fn expect_calculus_met(rules: Str, rows: [Str], courses_and_totals: Str) {
-  stdout = """
-    Satisfied
-      Requirement  Needs  Applied  Waived
-      Calculus     3      3
-
-    Remaining
-      none
-
-    Where rounding each course would mislead
-      none
-
-    {courses_and_totals}
-
-    """
-  with_files(rules, rows, () => {
-    expect run_command("policy transcript") == CommandResult { stdout }
-  })
-}
 
 test "a hyphen doesn't hide a repeat" with scenarios {
   rules = calculus_policy(math_151)
-  rows: List<Str> = [
+  rows = transcript_of([
     "Cascade,MATH 151,2024-09,semester,3,C",
     "Cascade,MATH-151,2025-01,semester,3,A",
-  ]
-  expect_calculus_met(rules, rows, """
+  ])
+  expect_report(rules, rows, """
+    {calculus_met}
+
     Courses
       Course            Term     Grade  Earned      Converted  Where it went
       Cascade MATH 151  2024-09  C      3 semester  3          refused: repeat of a course that already counts
@@ -143,12 +147,14 @@ test "a hyphen doesn't hide a repeat" with scenarios {
 
 test "a curly apostrophe doesn't hide an approved course" with scenarios {
   rules = calculus_policy(math_151.replace("Cascade", "St. Mary's"))
-  rows: List<Str> = [
+  rows = transcript_of([
     "St. Mary’s,MATH 151,2024-09,semester,3,B",
     "St Marys,ART 100,2024-09,semester,2,A",
     "St. Mary's,ART–100,2025-01,semester,2,B",
-  ]
-  expect_calculus_met(rules, rows, """
+  ])
+  expect_report(rules, rows, """
+    {calculus_met}
+
     Courses
       Course               Term     Grade  Earned      Converted  Where it went
       St. Mary’s MATH 151  2024-09  B      3 semester  3          3 to Calculus
@@ -163,15 +169,17 @@ test "a curly apostrophe doesn't hide an approved course" with scenarios {
 
 test "marks keep digits apart, and an ampersand isn't a mark" with scenarios {
   rules = calculus_policy(`{"college": "Tech", "course": "6.01", "toward": ["Calculus"]}`)
-  rows: List<Str> = [
+  rows = transcript_of([
     "Tech,6-01,2024-09,semester,3,A",
     "Tech,6 - 01,2025-01,semester,3,B",
     "Tech,60.1,2025-01,semester,3,A",
     "Tech,601,2025-01,semester,3,A",
     "Tech,MATH& 141,2025-01,quarter,5,A",
     "Tech,MATH 141,2025-04,quarter,5,A",
-  ]
-  expect_calculus_met(rules, rows, """
+  ])
+  expect_report(rules, rows, """
+    {calculus_met}
+
     Courses
       Course          Term     Grade  Earned      Converted     Where it went
       Tech 6-01       2024-09  A      3 semester  3             3 to Calculus
@@ -190,8 +198,10 @@ test "marks keep digits apart, and an ampersand isn't a mark" with scenarios {
 test "a policy may give another spelling under same_as" with scenarios {
   same_as = `"same_as": [{"college": "Cascade", "course": "MATH-151"}]`
   rules = calculus_policy(math_151.replace("}", ", {same_as}}"), unlisted: "refused")
-  rows: List<Str> = ["Cascade,Math. 151,2024-09,quarter,5,B"]
-  expect_calculus_met(rules, rows, """
+  rows = transcript_of(["Cascade,Math. 151,2024-09,quarter,5,B"])
+  expect_report(rules, rows, """
+    {calculus_met}
+
     Courses
       Course             Term     Grade  Earned     Converted     Where it went
       Cascade Math. 151  2024-09  B      5 quarter  3 1/3 (3.33)  3 to Calculus; 1/3 elective
@@ -205,26 +215,26 @@ test "a policy may give another spelling under same_as" with scenarios {
 test "two equivalents that differ only by a mark are listed twice" with scenarios {
   hyphenated = `{"college": "Cascade", "course": "MATH-151", "toward": []}`
   rules = calculus_policy("{math_151}, {hyphenated}")
-  with_files(rules, ["Cascade,MATH 151,2024-09,semester,3,A"], () => {
-    expect_refusal("policy transcript", "policy: the course Cascade MATH-151 is listed twice")
-  })
+  rows = transcript_of(["Cascade,MATH 151,2024-09,semester,3,A"])
+  expect_stop(rules, rows, "policy: the course Cascade MATH-151 is listed twice")
 }
 
 test "a course with nothing but marks is blank" with scenarios {
-  with_files(calculus_policy(math_151), ["Cascade,--,2024-09,semester,3,A"], () => {
-    expect_refusal("policy transcript", "transcript: course: can't be blank, on line 2")
-  })
+  rows = transcript_of(["Cascade,--,2024-09,semester,3,A"])
+  expect_stop(calculus_policy(math_151), rows, "transcript: course: can't be blank, on line 2")
 }
 
 test "a grade's minus may be any dash, and is shown as it was written" with scenarios {
   rules = calculus_policy(math_151)
-  rows: List<Str> = [
+  rows = transcript_of([
     "Cascade,MATH 151,2024-09,semester,3,B−",
     "Cascade,ART 100,2024-09,semester,2,C–",
     "Cascade,ART 101,2024-09,semester,2,B",
     "Cascade,ART 101,2025-01,semester,2,B–",
-  ]
-  expect_calculus_met(rules, rows, """
+  ])
+  expect_report(rules, rows, """
+    {calculus_met}
+
     Courses
       Course            Term     Grade  Earned      Converted  Where it went
       Cascade MATH 151  2024-09  B−     3 semester  3          3 to Calculus
@@ -238,42 +248,23 @@ test "a grade's minus may be any dash, and is shown as it was written" with scen
     """)
 }
 
-// A policy that has these fields, after its calendars and grades.
-fn rules_with(fields: Str) -> Text {
-  """
-    \{
-      "calendars": \{"semester": 1, "quarter": "2/3"}, "accepted_grades": ["A", "B", "C", "P"],
-      {fields}
-    }
-    """
-}
-
-fn expect_report(rules: Str, rows: [Str], text: Str) {
-  with_files(rules, rows, () => {
-    expect run_command("policy transcript") == CommandResult { stdout: "{text}\n" }
-  })
-}
-
 test "an empty list of limits leaves the report as it is" with scenarios {
-  with_examples(() => {
-    write_file("policy", policy_limited_by(""))
-    expect run_command("policy transcript") == CommandResult { stdout: example_report.utf8_lossy() }
-  })
+  expect_report(policy_limited_by(""), transcript_text(), report_text())
 }
 
 test "a limit's room goes to requirements, and then to the earliest electives" with scenarios {
-  rules = rules_with("""
+  rules = policy_of("""
     "unlisted_courses": "elective",
     "requirements": [\{"name": "Writing", "credits": 3}],
     "equivalents": [\{"college": "Cascade", "course": "ENGL 111", "toward": ["Writing"]}],
     "limits": [\{"name": "All transfer", "credits": 8}]
     """)
-  rows: List<Str> = [
+  rows = transcript_of([
     "Cascade,ENGL 111,2025-04,quarter,5,B",
     "Cascade,GEOG 100,2025-01,quarter,5,A",
     "Cascade,WELD 100,2025-01,quarter,3,A",
     "Cascade,ART 100,2024-09,quarter,4,C",
-  ]
+  ])
   expect_report(rules, rows, """
     Satisfied
       Requirement  Needs  Applied  Waived
@@ -304,7 +295,7 @@ test "a limit's room goes to requirements, and then to the earliest electives" w
 
 test "a limit covers accepted attempts by their own rows, and the tightest is named"
     with scenarios {
-  rules = rules_with("""
+  rules = policy_of("""
     "unlisted_courses": "elective",
     "requirements": [\{"name": "Calculus", "credits": 3}],
     "equivalents": [
@@ -319,7 +310,7 @@ test "a limit covers accepted attempts by their own rows, and the tightest is na
       \{"name": "Unaccredited", "credits": 0, "colleges": ["Acme"]}
     ]
     """)
-  rows: List<Str> = [
+  rows = transcript_of([
     "St. Mary’s,MATH 151,2023-09,semester,3,C",
     "St. Mary’s,BIO 100,2023-09,semester,3,F",
     "St. Mary’s,ART 100,2024-01,semester,3,B",
@@ -327,7 +318,7 @@ test "a limit covers accepted attempts by their own rows, and the tightest is na
     "State,MTH 1,2024-09,semester,3,A",
     "State,PSY 1,2025-01,semester,3,B",
     "Acme,BUS 1,2023-01,semester,2,A",
-  ]
+  ])
   expect_report(rules, rows, """
     Satisfied
       Requirement  Needs  Applied  Waived
@@ -362,7 +353,7 @@ test "a limit covers accepted attempts by their own rows, and the tightest is na
 }
 
 test "a limit that's just reached isn't exceeded, so it may cross another" with scenarios {
-  rules = rules_with("""
+  rules = policy_of("""
     "unlisted_courses": "elective",
     "requirements": [\{"name": "Lab science", "credits": 8}],
     "equivalents": [
@@ -376,12 +367,12 @@ test "a limit that's just reached isn't exceeded, so it may cross another" with 
       \{"name": "Military", "credits": 30, "colleges": ["Air Force"]}
     ]
     """)
-  rows: List<Str> = [
+  rows = transcript_of([
     "Cascade,CHEM 161,2024-09,quarter,4,A",
     "Cascade,CHEM 162,2025-01,quarter,4,B",
     "Cascade,CHEM 163,2025-04,quarter,4,P",
     "State,PED 100,2024-01,semester,2,P",
-  ]
+  ])
   expect_report(rules, rows, """
     Satisfied
       Requirement  Needs  Applied  Waived
@@ -413,22 +404,21 @@ test "a limit that's just reached isn't exceeded, so it may cross another" with 
 }
 
 test "a limit can't list a grade that isn't accepted" with scenarios {
-  rules = rules_with("""
+  rules = policy_of("""
     "requirements": [\{"name": "Writing", "credits": 3}],
     "equivalents": [\{"college": "Cascade", "course": "ENGL 111", "toward": ["Writing"]}],
     "limits": [\{"name": "Pass/fail", "credits": 4, "grades": ["P", "CR"]}]
     """)
-  rows: List<Str> = ["Cascade,ENGL 111,2024-09,quarter,5,P"]
-  with_files(rules, rows, () => {
-    expect_refusal(
-      "policy transcript",
-      `policy: the limit "Pass/fail" lists "CR", which isn't an accepted grade`,
-    )
-  })
+  rows = transcript_of(["Cascade,ENGL 111,2024-09,quarter,5,P"])
+  expect_stop(
+    rules,
+    rows,
+    `policy: the limit "Pass/fail" lists "CR", which isn't an accepted grade`,
+  )
 }
 
 test "two exceeded limits that cross stop the run" with scenarios {
-  rules = rules_with("""
+  rules = policy_of("""
     "unlisted_courses": "elective",
     "requirements": [\{"name": "Writing", "credits": 3}],
     "equivalents": [\{"college": "Cascade", "course": "ENGL 111", "toward": ["Writing"]}],
@@ -437,21 +427,20 @@ test "two exceeded limits that cross stop the run" with scenarios {
       \{"name": "Pass/fail", "credits": 4, "grades": ["P"]}
     ]
     """)
-  rows: List<Str> = [
+  rows = transcript_of([
     "Cascade,ENGL 111,2024-09,quarter,5,P",
     "Cascade,ART 100,2025-01,quarter,5,A",
     "State,PED 100,2025-09,semester,2,P",
-  ]
-  with_files(rules, rows, () => {
-    expect_refusal(
-      "policy transcript",
-      `the limits "Two-year colleges" and "Pass/fail" are both exceeded, and cover some but not all of each other's courses, which isn't handled`,
-    )
-  })
+  ])
+  expect_stop(
+    rules,
+    rows,
+    `the limits "Two-year colleges" and "Pass/fail" are both exceeded, and cover some but not all of each other's courses, which isn't handled`,
+  )
 }
 
 test "a limit's room goes to the course that no other can stand in for" with scenarios {
-  rules = rules_with("""
+  rules = policy_of("""
     "requirements": [
       \{"name": "Writing", "credits": 3},
       \{"name": "Arts", "credits": 3},
@@ -465,12 +454,12 @@ test "a limit's room goes to the course that no other can stand in for" with sce
     ],
     "limits": [\{"name": "Pass/fail", "credits": 3, "grades": ["P"]}]
     """)
-  rows: List<Str> = [
+  rows = transcript_of([
     "Lakeside,ENG 101,2024-09,semester,3,P",
     "Lakeside,HIS 210,2024-09,semester,3,A",
     "Lakeside,ART 100,2025-01,semester,3,P",
     "Lakeside,ENG 205,2025-09,semester,3,B",
-  ]
+  ])
   expect_report(rules, rows, """
     Satisfied
       Requirement  Needs  Applied  Waived
@@ -502,7 +491,7 @@ test "a limit's room goes to the course that no other can stand in for" with sce
 }
 
 test "a waiver frees room in a limit, if that satisfies another requirement" with scenarios {
-  rules = rules_with("""
+  rules = policy_of("""
     "max_waiver": "1/3",
     "requirements": [
       \{"name": "Writing", "credits": 3},
@@ -516,11 +505,11 @@ test "a waiver frees room in a limit, if that satisfies another requirement" wit
     ],
     "limits": [\{"name": "All transfer", "credits": "5 2/3"}]
     """)
-  rows: List<Str> = [
+  rows = transcript_of([
     "Cascade,HIST 101,2024-09,quarter,5,A",
     "Cascade,MUSC 140,2025-01,quarter,5,A",
     "Cascade,ENGL 111,2025-04,quarter,5,C",
-  ]
+  ])
   expect_report(rules, rows, """
     Satisfied
       Requirement  Needs  Applied       Waived
@@ -552,7 +541,7 @@ test "a waiver frees room in a limit, if that satisfies another requirement" wit
 }
 
 test "credit from outside a limit frees room in it for a later requirement" with scenarios {
-  rules = rules_with("""
+  rules = policy_of("""
     "requirements": [
       \{"name": "Humanities", "credits": 2},
       \{"name": "Writing", "credits": 3},
@@ -573,11 +562,11 @@ test "credit from outside a limit frees room in it for a later requirement" with
       }
     ]
     """)
-  rows: List<Str> = [
+  rows = transcript_of([
     "Cascade,HUM 110,2024-09,quarter,6,P",
     "Cascade,CMST 220,2025-01,quarter,5,P",
     "State,ENG 1,2025-09,semester,2,P",
-  ]
+  ])
   expect_report(rules, rows, """
     Satisfied
       Requirement  Needs  Applied  Waived
@@ -607,40 +596,26 @@ test "credit from outside a limit frees room in it for a later requirement" with
     """)
 }
 
-fn run_with_petitions(rules: Str, rows: [Str], expected: CommandResult) {
-  run_on(rules, transcript_with_petitions(rows), expected)
-}
-
-const writing_rules = """
-  "requirements": [\{"name": "Writing", "credits": 3}],
-  "equivalents": [\{"college": "Cascade", "course": "ENGL 111", "toward": ["Writing"]}]
-  """
-
 test "a petition for no requirement stops the run, even on a refused row" with scenarios {
-  rows: List<Str> = [
+  rows = transcript_with_petitions([
     "Cascade,ENGL 111,2024-09,quarter,5,B,",
     "Cascade,JOUR 110,2025-01,quarter,5,F,Composition",
-  ]
-  run_with_petitions(rules_with(writing_rules), rows, CommandResult {
-    exit_code: 2,
-    stderr: "credit-matcher: Cascade JOUR 110: the petition names \"Composition\", which isn't a requirement\n",
-  })
+  ])
+  expect_stop(
+    policy_of(writing_fields),
+    rows,
+    `Cascade JOUR 110: the petition names "Composition", which isn't a requirement`,
+  )
 }
 
 test "a column of blank petitions leaves the report as it is" with scenarios {
   blank = each("", " ", "\u{a0}\u{200b}")
-  rows = example_transcript.utf8_lossy().lines()[1..].map(row => "{row},{blank}")
-  run_with_petitions(policy_text(), rows.map(row => row[..]), CommandResult {
-    stdout: example_report.utf8_lossy(),
-  })
-}
-
-fn expect_petitioned_report(rules: Str, rows: [Str], text: Str) {
-  run_with_petitions(rules, rows, CommandResult { stdout: "{text}\n" })
+  rows = transcript_text().lines()[1..].map(row => "{row},{blank}")
+  expect_report(policy_text(), transcript_with_petitions(rows.map(row => row[..])), report_text())
 }
 
 test "credit is marked as by petition only if the equivalent doesn't allow it" with scenarios {
-  rules = rules_with("""
+  rules = policy_of("""
     "requirements": [
       \{"name": "Humanities", "credits": 3},
       \{"name": "Writing", "credits": 3},
@@ -652,12 +627,12 @@ test "credit is marked as by petition only if the equivalent doesn't allow it" w
       \{"college": "Cascade", "course": "CHEM 161", "toward": ["Lab science"]}
     ]
     """)
-  rows: List<Str> = [
+  rows = transcript_with_petitions([
     "Cascade,ENGL 111,2024-09,quarter,4.5,A,",
     "Cascade,HIST 120,2025-01,quarter,5,B, humanities ",
     "Cascade,CHEM 161,2025-01,quarter,6,C,LAB SCIENCE",
-  ]
-  expect_petitioned_report(rules, rows, """
+  ])
+  expect_report(rules, rows, """
     Satisfied
       Requirement  Needs  Applied  Waived
       Humanities   3      3
@@ -683,12 +658,12 @@ test "credit is marked as by petition only if the equivalent doesn't allow it" w
 }
 
 test "a petition permits, and leaves no mark if it isn't used" with scenarios {
-  rules = rules_with("""
+  rules = policy_of("""
     "requirements": [\{"name": "Humanities", "credits": 3}, \{"name": "Arts", "credits": 3}],
     "equivalents": [\{"college": "Cascade", "course": "PHIL 101", "toward": ["Humanities"]}]
     """)
-  rows: List<Str> = ["Cascade,PHIL 101,2024-09,quarter,5,B,Arts"]
-  expect_petitioned_report(rules, rows, """
+  rows = transcript_with_petitions(["Cascade,PHIL 101,2024-09,quarter,5,B,Arts"])
+  expect_report(rules, rows, """
     Satisfied
       Requirement  Needs  Applied  Waived
       Humanities   3      3
@@ -711,12 +686,12 @@ test "a petition permits, and leaves no mark if it isn't used" with scenarios {
 }
 
 test "a petition lets in an unlisted course" with scenarios {
-  rules = rules_with(writing_rules)
-  rows: List<Str> = [
+  rules = policy_of(writing_fields)
+  rows = transcript_with_petitions([
     "Cascade,JOUR 110,2024-09,quarter,5,B,Writing",
     "Cascade,WELD 100,2024-09,quarter,3,A,",
-  ]
-  expect_petitioned_report(rules, rows, """
+  ])
+  expect_report(rules, rows, """
     Satisfied
       Requirement  Needs  Applied  Waived
       Writing      3      3
@@ -739,7 +714,7 @@ test "a petition lets in an unlisted course" with scenarios {
 }
 
 test "a course with a petition is split only if it may be" with scenarios {
-  rules = rules_with("""
+  rules = policy_of("""
     "may_split": true,
     "requirements": [
       \{"name": "Writing", "credits": 3},
@@ -752,12 +727,12 @@ test "a course with a petition is split only if it may be" with scenarios {
       \{"college": "Cascade", "course": "CMST 220", "toward": ["Speech"], "may_split": false}
     ]
     """)
-  rows: List<Str> = [
+  rows = transcript_with_petitions([
     "Cascade,PHIL 101,2024-09,quarter,5,B,Writing",
     "Lakeside,JOUR 110,2025-01,semester,1,A,Writing",
     "Cascade,CMST 220,2025-01,quarter,5,A,Arts",
-  ]
-  expect_petitioned_report(rules, rows, """
+  ])
+  expect_report(rules, rows, """
     Satisfied
       Requirement  Needs  Applied  Waived
       Writing      3      3
@@ -784,17 +759,17 @@ test "a course with a petition is split only if it may be" with scenarios {
 }
 
 test "a row with a petition still needs credit and an accepted grade" with scenarios {
-  rules = rules_with("""
+  rules = policy_of("""
     "unlisted_courses": "elective",
     "requirements": [\{"name": "Writing", "credits": 3}],
     "equivalents": []
     """)
-  rows: List<Str> = [
+  rows = transcript_with_petitions([
     "Cascade,JOUR 110,2024-09,quarter,5,D,Writing",
     "Cascade,ENGL 090,2024-09,quarter,0,A,Writing",
     "Cascade,GEOG 100,2025-01,quarter,5,A,",
-  ]
-  expect_petitioned_report(rules, rows, """
+  ])
+  expect_report(rules, rows, """
     Satisfied
       none
 
@@ -818,7 +793,7 @@ test "a row with a petition still needs credit and an accepted grade" with scena
 }
 
 test "the notes on rounding count credit that goes by petition" with scenarios {
-  rules = rules_with("""
+  rules = policy_of("""
     "max_waiver": "1/3",
     "requirements": [\{"name": "Calculus", "credits": 10}, \{"name": "Arts", "credits": 3}],
     "equivalents": [
@@ -826,13 +801,13 @@ test "the notes on rounding count credit that goes by petition" with scenarios {
       \{"college": "Cascade", "course": "MATH 152", "toward": ["Calculus"]}
     ]
     """)
-  rows: List<Str> = [
+  rows = transcript_with_petitions([
     "Cascade,MATH 151,2024-09,quarter,5,B,",
     "Cascade,MATH 152,2025-01,quarter,5,B,",
     "Cascade,MATH 163,2025-04,quarter,5,A,Calculus",
     "Cascade,DRMA 101,2025-04,quarter,4,A,Arts",
-  ]
-  expect_petitioned_report(rules, rows, """
+  ])
+  expect_report(rules, rows, """
     Satisfied
       Requirement  Needs  Applied       Waived
       Calculus     10     10
@@ -859,21 +834,9 @@ test "the notes on rounding count credit that goes by petition" with scenarios {
     """)
 }
 
-fn run_on(rules: Str, text: Str, expected: CommandResult) {
-  scenarios.run(main, autostart: false, () => {
-    write_file("policy", rules)
-    write_file("transcript", text)
-    expect run_command("policy transcript") == expected
-  })
-}
-
-fn expect_stop(rules: Str, text: Str, message: Str) {
-  run_on(rules, text, CommandResult { exit_code: 2, stderr: "credit-matcher: {message}\n" })
-}
-
 test "ditto marks stop the run, and don't swallow a row" with scenarios {
-  rules = rules_with("\"unlisted_courses\": \"elective\", {writing_rules}")
-  text = """
+  rules = policy_of("\"unlisted_courses\": \"elective\", {writing_fields}")
+  rows = """
     college,course,term,calendar,credits,grade,notes
     Cascade,ART 100,2024-09,semester,3,A,syllabus on file
     Cascade,GEOG 100,2024-09,semester,3,A,"
@@ -882,12 +845,12 @@ test "ditto marks stop the run, and don't swallow a row" with scenarios {
     """
   expect_stop(
     rules,
-    text,
+    rows,
     "transcript: a quoted cell runs past the end of line 3, and a row has to be one line",
   )
 }
 
-const chemistry_rules = """
+const chemistry_fields = """
   "requirements": [\{"name": "Lab science", "credits": 4}],
   "equivalents": [
     \{
@@ -899,37 +862,37 @@ const chemistry_rules = """
   """
 
 test "a lab with its lecture's code stops the run, and doesn't push it out" with scenarios {
-  text = transcript_of([
+  rows = transcript_of([
     "Cascade,CHEM 101,2024-09,semester,3,A",
     "Cascade,CHEM 101,2024-09,semester,1,A",
   ])
   expect_stop(
-    rules_with(chemistry_rules),
-    text,
+    policy_of(chemistry_fields),
+    rows,
     "Cascade CHEM 101 has two rows for 2024-09, so put the credit on one row or remove the copy",
   )
 }
 
 test "so does a row that's pasted twice, even if its course may count twice" with scenarios {
-  text =
+  rows =
     transcript_of(["Cascade,MUSC 140,2025-01,quarter,3,A", "Cascade,musc-140,2025-01,quarter,3,A"])
   expect_stop(
-    rules_with(chemistry_rules),
-    text,
+    policy_of(chemistry_fields),
+    rows,
     "Cascade musc-140 has two rows for 2025-01, so put the credit on one row or remove the copy",
   )
 }
 
 test "a row that's refused anyway, or has another name, may share a term" with scenarios {
-  rows: List<Str> = [
+  rows = transcript_of([
     "Cascade,CHEM 101,2024-09,semester,4,W",
     "Cascade,CHEM 101,2024-09,semester,4,A",
     "Cascade,CHEM 101,2024-09,semester,0,A",
     "Lakeside,CHM 110,2024-09,semester,4,B",
     "Cascade,WELD 100,2024-09,quarter,3,A",
     "Cascade,WELD 100,2024-09,quarter,3,A",
-  ]
-  expect_report(rules_with(chemistry_rules), rows, """
+  ])
+  expect_report(policy_of(chemistry_fields), rows, """
     Satisfied
       Requirement  Needs  Applied  Waived
       Lab science  4      4
@@ -955,44 +918,31 @@ test "a row that's refused anyway, or has another name, may share a term" with s
     """)
 }
 
-// Expects these headings to give the same report as the plain ones do, and that it has this text.
-fn expect_same_report(headings: Str, plain: Str, row: Str, text: Str) {
-  scenarios.run(main, autostart: false, () => {
-    write_file("policy", rules_with(writing_rules))
-    write_file("typed", "{headings}\n{row}\n")
-    write_file("plain", "{plain}\n{row}\n")
-    stdout = run_command("policy plain").stdout
-    expect stdout.contains(text)
-    expect run_command("policy typed") == CommandResult { stdout }
-  })
-}
-
 test "a column headed Petition holds petitions" with scenarios {
-  expect_same_report(
-    "college,course,term,calendar,credits,grade,Petition",
-    "college,course,term,calendar,credits,grade,petition",
-    "Cascade,JOUR 110,2024-09,quarter,5,B,Writing",
-    "3 to Writing (by petition); 1/3 elective",
-  )
+  rules = policy_of(writing_fields)
+  rows = transcript_with_petitions(["Cascade,JOUR 110,2024-09,quarter,5,B,Writing"])
+  stdout = result_of(rules, rows).stdout
+  expect stdout.contains("3 to Writing (by petition); 1/3 elective")
+  expect result_of(rules, rows.replace("petition", "Petition")) == CommandResult { stdout }
 }
 
 test "the other headings may have capitals too" with scenarios {
-  expect_same_report(
-    "College,COURSE,Term,Calendar,Credits,Grade,Notes",
-    "college,course,term,calendar,credits,grade,notes",
-    `Cascade,ENGL 111,2024-09,semester,3,A,"seen, marked ""final"""`,
-    "3 to Writing",
-  )
+  rules = policy_of(writing_fields)
+  row = `Cascade,ENGL 111,2024-09,semester,3,A,"seen, marked ""final"""`
+  stdout = result_of(rules, "college,course,term,calendar,credits,grade,notes\n{row}\n").stdout
+  expect stdout.contains("3 to Writing")
+  expect result_of(rules, "College,COURSE,Term,Calendar,Credits,Grade,Notes\n{row}\n")
+    == CommandResult { stdout }
 }
 
 test "two headings for one column stop the run" with scenarios {
-  text = "college,course,term,calendar,credits,grade,Grade\nCascade,ENGL 111,2024-09,semester,3,A,F"
-  expect_stop(rules_with(writing_rules), text, `transcript: two headings name the column "grade"`)
+  rows = "college,course,term,calendar,credits,grade,Grade\nCascade,ENGL 111,2024-09,semester,3,A,F"
+  expect_stop(policy_of(writing_fields), rows, `transcript: two headings name the column "grade"`)
 }
 
 test "a C- whose minus is a soft hyphen stops the run, and doesn't pass as a C" with scenarios {
   expect_stop(
-    rules_with(writing_rules),
+    policy_of(writing_fields),
     transcript_of(["Cascade,ENGL 111,2024-09,semester,3,C\u{ad}"]),
     "transcript: grade: has a soft hyphen (U+00AD), which may or may not be a minus, on line 2",
   )

@@ -1,12 +1,21 @@
-// The files in examples/, for the tests of several modules.
+// The files in examples/, and ways to write others, for the tests of several modules.
 import ./admission
 import ./ledger { Ledger }
 import ./policy { Policy }
 import ./transcript
 
 const policy_file: [u8] = embed "../examples/policy.json"
+const transcript_file: [u8] = embed "../examples/transcript.csv"
+const report_file: [u8] = embed "../examples/report.txt"
 
 pub fn policy_text() -> Text { policy_file.utf8_lossy() }
+
+pub fn transcript_text() -> Text { transcript_file.utf8_lossy() }
+
+// The report on those two, without its last line feed.
+pub fn report_text() -> Text {
+  report_file.utf8_lossy().strip_suffix("\n") else panic("a report ends with a line feed")
+}
 
 // The example policy, with one piece of its text replaced.
 pub fn policy_with(before: Str, after: Str) -> Text {
@@ -19,6 +28,22 @@ pub fn policy_with(before: Str, after: Str) -> Text {
 pub fn policy_limited_by(limits: Str) -> Text {
   policy_with(`"calendars"`, "\"limits\": [{limits}], \"calendars\"")
 }
+
+// A policy that has these fields, after its calendars and grades.
+pub fn policy_of(fields: Str, grades: Str = `"A", "B", "C", "P"`) -> Text {
+  """
+    \{
+      "calendars": \{"semester": 1, "quarter": "2/3"}, "accepted_grades": [{grades}],
+      {fields}
+    }
+    """
+}
+
+// For `policy_of`: one requirement, and one course that counts toward it.
+pub const writing_fields = """
+  "requirements": [\{"name": "Writing", "credits": 3}],
+  "equivalents": [\{"college": "Cascade", "course": "ENGL 111", "toward": ["Writing"]}]
+  """
 
 // A transcript that has these rows.
 pub fn transcript_of(rows: [Str]) -> Text {
