@@ -242,3 +242,67 @@ test "the notes on rounding count credit that goes by petition" with scenarios {
       12 2/3 (12.67)  12 2/3 (12.67)  0         0
     """)
 }
+
+test "a petition doesn't carry over to a better retake" with scenarios {
+  rules = policy_of("""
+    "unlisted_courses": "elective",
+    "requirements": [\{"name": "Writing", "credits": 3}],
+    "equivalents": []
+    """)
+  rows = transcript_with_petitions([
+    "Cascade,JOUR 110,2024-09,semester,3,B,Writing",
+    "Cascade,JOUR 110,2025-01,semester,3,A,",
+  ])
+  expect_report(rules, rows, """
+    Satisfied
+      none
+
+    Remaining
+      Requirement  Needs  Applied  Short by
+      Writing      3      0        3
+
+    Where rounding each course would mislead
+      none
+
+    Courses
+      Course            Term     Grade  Earned      Converted  Where it went
+      Cascade JOUR 110  2024-09  B      3 semester  3          refused: repeat of a course that already counts
+      Cascade JOUR 110  2025-01  A      3 semester  3          3 elective
+
+    Totals
+      Converted  Applied  Elective  Refused
+      6          0        3         3
+    """)
+}
+
+test "a limit covers a row that's accepted by petition" with scenarios {
+  rules = policy_of("""
+    "limits": [\{"name": "Pass/fail", "credits": 2, "grades": ["P"]}],
+    "requirements": [\{"name": "Writing", "credits": 3}],
+    "equivalents": []
+    """)
+  rows = transcript_with_petitions(["Cascade,JOUR 110,2024-09,quarter,5,P,Writing"])
+  expect_report(rules, rows, """
+    Satisfied
+      none
+
+    Remaining
+      Requirement  Needs  Applied  Short by
+      Writing      3      2        1
+
+    Where rounding each course would mislead
+      none
+
+    Courses
+      Course            Term     Grade  Earned     Converted     Where it went
+      Cascade JOUR 110  2024-09  P      5 quarter  3 1/3 (3.33)  2 to Writing (by petition); 1 1/3 refused: over the limit for Pass/fail
+
+    Limits
+      Limit      Allows  Offered       Kept  Room left
+      Pass/fail  2       3 1/3 (3.33)  2     0
+
+    Totals
+      Converted     Applied  Elective  Refused
+      3 1/3 (3.33)  2        0         1 1/3 (1.33)
+    """)
+}

@@ -1,7 +1,77 @@
 // Courses that have more than one row, in different terms or in the same one.
 import server/scenarios
 import /src/main { expect_report, expect_stop }
-import /src/samples { policy_of, transcript_of }
+import /src/samples { policy_of, transcript_of, writing_fields }
+
+test "the first attempts count, by their terms, as many times as the course may" with scenarios {
+  rules = policy_of("""
+    "repeats": "first",
+    "requirements": [\{"name": "Arts", "credits": 4}],
+    "equivalents": [
+      \{"college": "Cascade", "course": "MUSC 140", "toward": ["Arts"], "times": 2}
+    ]
+    """)
+  rows = transcript_of([
+    "Cascade,MUSC 140,2025-04,quarter,3,A",
+    "Cascade,MUSC 140,2024-09,quarter,3,C",
+    "Cascade,MUSC 140,2025-01,quarter,3,B",
+  ])
+  expect_report(rules, rows, """
+    Satisfied
+      Requirement  Needs  Applied  Waived
+      Arts         4      4
+
+    Remaining
+      none
+
+    Where rounding each course would mislead
+      none
+
+    Courses
+      Course            Term     Grade  Earned     Converted  Where it went
+      Cascade MUSC 140  2025-04  A      3 quarter  2          refused: repeat of a course that already counts
+      Cascade MUSC 140  2024-09  C      3 quarter  2          2 to Arts
+      Cascade MUSC 140  2025-01  B      3 quarter  2          2 to Arts
+
+    Totals
+      Converted  Applied  Elective  Refused
+      6          4        0         2
+    """)
+}
+
+test "the latest pass counts, and a failed retake doesn't cancel it" with scenarios {
+  rules = policy_of("""
+    "repeats": "latest",
+    "requirements": [\{"name": "Writing", "credits": 3}],
+    "equivalents": [\{"college": "Cascade", "course": "ENGL 111", "toward": ["Writing"]}]
+    """)
+  rows = transcript_of([
+    "Cascade,ENGL 111,2024-09,quarter,5,A",
+    "Cascade,ENGL 111,2025-01,quarter,5,C",
+    "Cascade,ENGL 111,2025-04,quarter,5,F",
+  ])
+  expect_report(rules, rows, """
+    Satisfied
+      Requirement  Needs  Applied  Waived
+      Writing      3      3
+
+    Remaining
+      none
+
+    Where rounding each course would mislead
+      none
+
+    Courses
+      Course            Term     Grade  Earned     Converted     Where it went
+      Cascade ENGL 111  2024-09  A      5 quarter  3 1/3 (3.33)  refused: repeat of a course that already counts
+      Cascade ENGL 111  2025-01  C      5 quarter  3 1/3 (3.33)  3 to Writing; 1/3 elective
+      Cascade ENGL 111  2025-04  F      5 quarter  3 1/3 (3.33)  refused: grade isn't accepted
+
+    Totals
+      Converted  Applied  Elective    Refused
+      10         3        1/3 (0.33)  6 2/3 (6.67)
+    """)
+}
 
 const chemistry_fields = """
   "requirements": [\{"name": "Lab science", "credits": 4}],
@@ -69,4 +139,15 @@ test "a row that's refused anyway, or has another name, may share a term" with s
       Converted  Applied  Elective  Refused
       16         4        0         12
     """)
+}
+
+test "a calendar with no ratio is named first, even below a row that's pasted twice"
+    with scenarios {
+  rules = policy_of(writing_fields)
+  rows = transcript_of([
+    "Cascade,ENGL 111,2024-09,semester,3,A",
+    "Cascade,ENGL 111,2024-09,semester,3,A",
+    "Cascade,ART 100,2025-01,trimester,3,F",
+  ])
+  expect_stop(rules, rows, `Cascade ART 100: the policy has no ratio for the calendar "trimester"`)
 }

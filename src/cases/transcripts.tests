@@ -1,7 +1,30 @@
 // How the command reads a transcript's rows and headings.
 import server/scenarios { CommandResult }
-import /src/main { expect_stop, result_of }
-import /src/samples { policy_of, transcript_with_petitions, writing_fields }
+import /src/main { expect_report, expect_stop, result_of }
+import /src/samples { policy_of, transcript_of, transcript_with_petitions, writing_fields }
+
+test "a transcript with no rows gets a report" with scenarios {
+  rules = policy_of(writing_fields)
+  rows = transcript_of([])
+  expect_report(rules, rows, """
+    Satisfied
+      none
+
+    Remaining
+      Requirement  Needs  Applied  Short by
+      Writing      3      0        3
+
+    Where rounding each course would mislead
+      none
+
+    Courses
+      none
+
+    Totals
+      Converted  Applied  Elective  Refused
+      0          0        0         0
+    """)
+}
 
 test "ditto marks stop the run, and don't swallow a row" with scenarios {
   rules = policy_of("\"unlisted_courses\": \"elective\", {writing_fields}")
