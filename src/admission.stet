@@ -2,7 +2,8 @@
 // credit is accepted.
 import time
 import ./fraction { Fraction }
-import ./policy { CourseKey, Equivalent, Policy }
+import ./naming { CourseKey }
+import ./policy { Equivalent, Policy }
 import ./transcript { Attempt }
 
 pub table Refusal | reason: Str {

@@ -2,8 +2,9 @@
 // answer only takes effect by being posted to a Ledger.
 import ./admission
 import ./ledger { Account, Allowance, Ledger, Share }
+import ./naming { CourseKey }
 import ./overlap
-import ./policy { CourseKey, Policy, Requirement }
+import ./policy { Policy, Requirement }
 import ./router { Need, Offer, Router }
 import ./transcript { Attempt }
 

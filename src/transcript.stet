@@ -2,7 +2,7 @@
 import csv
 import time
 import ./fraction { Fraction }
-import ./policy { CatalogName, Grade, Name, key }
+import ./naming { CatalogName, Grade, Name, key }
 
 pub data Attempt {
   college: CatalogName,
