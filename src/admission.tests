@@ -138,9 +138,7 @@ test "however both files spell a course, it counts just as often as it may" (see
   expect outcomes(lenient, rows.map(row => row[..])) == expected
 }
 
-test "two rows in one term stop the run, however they're spelled and whatever else counts" (
-  seed: u64,
-) {
+test "duplicates stop the run, however they're spelled and whatever else counts" (seed: u64) {
   var rng = random.new(seed)
   lenient = preferring(one_of(edit rng, ["best_grade", "first", "latest"]))
     .replace(`"calendars"`, `"unlisted_courses": "elective", "calendars"`)
@@ -152,10 +150,10 @@ test "two rows in one term stop the run, however they're spelled and whatever el
   )
 
   rng.shuffle(edit rows)
-  expect outcomes(lenient, rows.map(row => row[..])) fails TwiceInOneTerm { .. }
+  expect outcomes(lenient, rows.map(row => row[..])) fails Duplicate { .. }
 }
 
-test "an unlisted course is in a term twice only if both rows have a petition" {
+test "two rows for an unlisted course are duplicates only if both have a petition" {
   petitioned = "Cascade,WELD 100,2025-01,quarter,3,A,Arts"
   plain = "Cascade,WELD 100,2025-01,quarter,3,A,"
   expect outcomes_in(policy_text(), transcript_with_petitions([plain, petitioned]))
@@ -163,7 +161,7 @@ test "an unlisted course is in a term twice only if both rows have a petition" {
   expect outcomes_in(
     policy_text(),
     transcript_with_petitions(["{plain}Writing", petitioned]),
-  ) fails TwiceInOneTerm { .. }
+  ) fails Duplicate { .. }
 }
 
 // The position of the requirement that a petition names, on a row that has this grade.

@@ -46,7 +46,7 @@ pub fn evaluate(policy: Policy, attempts: [Attempt]) -> Ledger {
   }
 
   claim if succeeds {
-    admission.has_no_rivals_in_a_term(result.accounts.map(account => account.course))
+    admission.admits_no_duplicates(result.accounts.map(account => account.course))
   }
 
   claim if succeeds {

@@ -73,8 +73,8 @@ fn run(options: Options) {
       admission.UnknownPetition(unknown) => bad_input(
         "{unknown.attempt.title()}: the petition names \"{unknown.attempt.petition}\", which isn't a requirement"
       )
-      admission.TwiceInOneTerm(twice) => bad_input(
-        "{twice.attempt.title()} has two rows for {twice.attempt.term}, so put the credit on one row or remove the copy"
+      admission.Duplicate(duplicate) => bad_input(
+        "{duplicate.attempt.title()} has two rows for {duplicate.attempt.term}, so put the credit on one row or remove the copy"
       )
       evaluation.CrossedLimits(crossed) => bad_input(
         "the limits \"{crossed.one}\" and \"{crossed.other}\" are both exceeded, and cover some but not all of each other's courses, which isn't handled"
