@@ -72,6 +72,7 @@ pub fn evaluate(policy: Policy, attempts: [Attempt]) -> Ledger {
     }
   }
 
+  claim if succeeds { result.is_settled() }
   claim if succeeds { refuses_only_for_full_limits(result) }
   claim if succeeds { not overlap.has_crossing(result) }
   claim if succeeds { leaves_no_credit_idle(result) }
@@ -102,7 +103,7 @@ pub fn evaluate(policy: Policy, attempts: [Attempt]) -> Ledger {
     }
   }
 
-  keep_electives(edit books)
+  settle_in_turn(edit books)
   if has_idle_credit(books) {
     fail BadRouting { reason: "credit was left elective that a requirement needs" }
   }
@@ -138,9 +139,10 @@ fn need(requirement: Requirement) -> Need {
 }
 
 // Gives what room is left to the earliest term first, and within a term to the higher row.
-fn keep_electives(edit books: Ledger) {
+fn settle_in_turn(edit books: Ledger) {
   proved require every account in books.accounts { account.elective.value() == 0 }
   claim books.has_inputs_of(old books)
+  claim books.is_settled()
   claim refuses_only_for_full_limits(books)
 
   var order = List.filled_by(books.accounts.size, at => at)
@@ -151,10 +153,11 @@ fn keep_electives(edit books: Ledger) {
       books.accounts[order[waiting]].elective.value() == 0
     }
 
+    invariant every settled in 0..done { books.accounts[order[settled]].unplaced.value() == 0 }
     invariant every settled in 0..done { is_rightly_limited(books, order[settled]) }
 
     spec before = books
-    books.keep_as_elective(course)
+    books.settle(course)
     prove every settled in 0..done { is_rightly_limited(books, order[settled]) } by {
       stays_rightly_limited(before, books, order[settled], course)
     }

@@ -1,6 +1,7 @@
-// Where each course's credit has gone. Credit only moves by `post` and `keep_as_elective`, so the
-// claims below hold whatever the router proposes. Every Nat here counts parts of the ledger's
-// scale.
+// Where each course's credit has gone. An accepted course's credit begins unplaced. `post` applies
+// some of it to requirements, and `settle` makes the rest elective or refused. Nothing else moves
+// credit, so the claims below hold whatever the router proposes. Every Nat here counts parts of the
+// ledger's scale.
 import big { Nat }
 import ./admission { Course }
 import ./fraction { Fraction }
@@ -11,6 +12,7 @@ pub data Account {
   course: Course,
   limits: List<Size>,  // those that cover it, by their positions in the ledger's allowances
   converted: Nat,
+  unplaced: Nat,
   applied: Nat,
   elective: Nat,
   refused: Nat,
@@ -36,13 +38,19 @@ pub type Ledger {
       and @scale.is_exactly(standing.waivable, standing.requirement.max_waiver)
   }
   claim every each in @allowances { @scale.is_exactly(each.allows, each.limit.credits) }
-  // **All accounted for.** A course's credit is applied, elective or refused.
+  // **All accounted for.** A course's credit is applied, elective or refused, once it's placed.
   claim every account in @accounts {
     account.applied.value() + account.elective.value() + account.refused.value()
-      == account.converted.value()
+      == account.converted.value() - account.unplaced.value()
   }
   claim every account in @accounts {
     if account.course.decision is :refused(_) { account.refused == account.converted }
+  }
+  // **Refused for a reason.** An accepted course only loses credit to a full limit that covers it.
+  claim every account in @accounts {
+    if account.course.decision is :accepted(_) and account.refused.value() > 0 {
+      any at, each in @allowances { account.limits.has(at) and each.room.value() == 0 }
+    }
   }
   // **Within the limits.** The courses that a limit covers keep no more than it allows.
   claim every at, each in @allowances {
@@ -92,6 +100,11 @@ pub spec fn kept_under(accounts: [Account], limit: Int) -> Int {
   })
 }
 
+// Whether all of the credit is applied, elective or refused.
+pub spec fn Ledger.is_settled(self) -> Bool {
+  every account in @accounts { account.unplaced.value() == 0 }
+}
+
 // Whether both ledgers are for the same courses, requirements and limits.
 pub spec fn Ledger.has_inputs_of(self, other: Ledger) -> Bool {
   @accounts.size == other.accounts.size
@@ -124,7 +137,7 @@ pub spec fn Ledger.only_kept_more_of(self, before: Ledger, course: Int) -> Bool 
     }
 }
 
-// Opens a ledger in which no credit has been kept yet, so that all of it stands as refused.
+// Opens a ledger in which no accepted credit has been placed yet.
 pub fn Ledger.open(courses: [Course], requirements: [Requirement], limits: [Limit]) -> Ledger {
   claim result.accounts.map(account => account.course) == courses
   claim result.standings.map(standing => standing.requirement) == requirements
@@ -162,13 +175,19 @@ fn parts_of(scale: Scale, amount: Fraction) -> Nat {
 
 fn open_account(scale: Scale, course: Course, limits: [Limit]) -> Account {
   converted = parts_of(scale, course.credits)
+  (unplaced, refused) = match course.decision {
+    :accepted(_) => (converted, Nat.zero())
+    :refused(_) => (Nat.zero(), converted)
+  }
+
   Account {
     course,
     limits: limits_covering(course, limits),
     converted,
+    unplaced,
     applied: Nat.zero(),
     elective: Nat.zero(),
-    refused: converted,
+    refused,
   }
 }
 
@@ -266,11 +285,11 @@ fn use_room(edit allowances: List<Allowance>, limits: [Size], parts: Nat) {
   }
 }
 
-// Applies some of an accepted course's credit, which hasn't been kept yet, to a requirement.
+// Applies some of a course's unplaced credit to a requirement.
 pub fn Ledger.post(edit self, share: Share) {
   claim succeeds
     == old (@may_serve(share.course, share.requirement)
-      and share.parts.value() <= @accounts[share.course].refused.value()
+      and share.parts.value() <= @accounts[share.course].unplaced.value()
       and share.parts.value() <= @standings[share.requirement].gap.value()
       and every at, each in @allowances {
         if @accounts[share.course].limits.has(at) { share.parts.value() <= each.room.value() }
@@ -278,27 +297,32 @@ pub fn Ledger.post(edit self, share: Share) {
 
   claim if succeeds { @shares == old @shares + [share] } else { identical(self, old self) }
 
+  // Refused credit goes nowhere.
+  claim every at, each in @accounts { each.refused == (old @accounts)[at].refused }
+
   if not @may_serve(share.course, share.requirement) { fail BadShare.not_allowed }
 
   edit account = @accounts[share.course]
   edit standing = @standings[share.requirement]
-  refused = account.refused.checked_sub(share.parts) else fail BadShare.overspent
+  unplaced = account.unplaced.checked_sub(share.parts) else fail BadShare.overspent
   gap = standing.gap.checked_sub(share.parts) else fail BadShare.overfilled
   if within_room(@allowances, account.limits, share.parts) != share.parts {
     fail BadShare.over_limit
   }
 
   use_room(edit @allowances, account.limits, share.parts)
-  account.refused = refused
+  account.unplaced = unplaced
   account.applied = account.applied.add(share.parts)
   standing.gap = gap
   standing.applied = standing.applied.add(share.parts)
   @shares.push(share)
 }
 
-// Keeps as much of the rest of an accepted course's credit as its limits have room for.
-pub fn Ledger.keep_as_elective(edit self, course: Size) {
+// Keeps as much of a course's unplaced credit as its limits have room for, as elective, and refuses
+// the rest.
+pub fn Ledger.settle(edit self, course: Size) {
   require course < @accounts.size
+  claim @accounts[course].unplaced.value() == 0
   claim @only_kept_more_of(old self, course)
   claim if @accounts[course].course.decision is :accepted(_)
       and @accounts[course].refused.value() > 0 {
@@ -308,10 +332,12 @@ pub fn Ledger.keep_as_elective(edit self, course: Size) {
   edit account = @accounts[course]
   if account.course.decision is :refused(_) { return }
 
-  parts = within_room(@allowances, account.limits, account.refused)
-  use_room(edit @allowances, account.limits, parts)
-  account.refused = account.refused.checked_sub(parts) else panic("these are some of its parts")
-  account.elective = account.elective.add(parts)
+  kept = within_room(@allowances, account.limits, account.unplaced)
+  rest = account.unplaced.checked_sub(kept) else panic("these are some of its parts")
+  use_room(edit @allowances, account.limits, kept)
+  account.unplaced = Nat.zero()
+  account.elective = account.elective.add(kept)
+  account.refused = account.refused.add(rest)
 }
 
 // The position of the limit to name for a course's refused credit. Of those that cover it and have

@@ -23,17 +23,19 @@ fn thirds(course: Size, requirement: Size, count: u64) -> Share {
 }
 
 fn Ledger.balances(self) -> List<Text> {
-  @accounts.map(account => "{account.applied} {account.elective} {account.refused}")
+  @accounts.map(
+    account => "{account.unplaced} {account.applied} {account.elective} {account.refused}"
+  )
 }
 
 test "posting applies credit, and the rest of an accepted course can be kept as elective" {
   var ledger = three_courses()
-  expect ledger.balances() == ["0 0 12", "0 0 10", "0 0 10"]
+  expect ledger.balances() == ["12 0 0 0", "10 0 0 0", "0 0 0 10"]
 
   ledger.post(thirds(english, writing, 9))
   ledger.post(thirds(english, humanities, 2))
-  for course in 0..3 { ledger.keep_as_elective(course) }
-  expect ledger.balances() == ["11 1 0", "0 10 0", "0 0 10"]
+  for course in 0..3 { ledger.settle(course) }
+  expect ledger.balances() == ["0 11 1 0", "0 0 10 0", "0 0 0 10"]
   expect ledger.standings.map(standing => "{standing.gap}") == ["7", "0", "30", "27", "9"]
 }
 
@@ -71,7 +73,14 @@ test "credit is only kept within the tightest limit that covers it" {
   ledger.post(thirds(philosophy, humanities, 2))
   expect ledger.rooms() == ["7", "4", "0"]
 
-  for course in [failed_math, english, philosophy] { ledger.keep_as_elective(course) }
-  expect ledger.balances() == ["9 3 0", "2 1 7", "0 0 10"]
+  for course in [failed_math, english, philosophy] { ledger.settle(course) }
+  expect ledger.balances() == ["0 9 3 0", "0 2 1 7", "0 0 0 10"]
   expect ledger.rooms() == ["3", "0", "0"]
+}
+
+test "credit that a limit has refused can't be spent" {
+  var ledger = three_courses(policy_limited_by(`{"name": "All", "credits": 1}`))
+  ledger.settle(english)
+  expect ledger.balances() == ["0 0 3 9", "10 0 0 0", "0 0 0 10"]
+  expect ledger.post(thirds(english, writing, 1)) fails :overspent
 }

@@ -11,9 +11,14 @@ const display_places = 2
 // One part of the report, before its columns are lined up.
 data Section { title: Text, headings: List<Text>, rows: List<List<Text>> }
 
-pub fn report(books: Ledger) -> Text { sections(books).map(print).join("\n") }
+pub fn report(books: Ledger) -> Text {
+  proved require books.is_settled()
+
+  sections(books).map(print).join("\n")
+}
 
 fn sections(books: Ledger) -> List<Section> {
+  proved require books.is_settled()
   claim result.size == if books.allowances.is_empty() { 5 } else { 6 }
 
   // **Each requirement once,** in the policy's order, and in the section that its exact gap calls
@@ -156,6 +161,7 @@ fn rounding_rows(books: Ledger) -> List<List<Text>> {
 }
 
 fn course_rows(books: Ledger) -> List<List<Text>> {
+  proved require books.is_settled()
   claim lists_courses(books, result)
 
   var rows = List<List<Text>>()
@@ -185,6 +191,7 @@ data Destination { place: Place, parts: Nat, is_by_petition: Bool = false }
 
 fn destinations(books: Ledger, course: Size) -> List<Destination> {
   require course < books.accounts.size
+  proved require books.is_settled()
 
   spec account = books.accounts[course]
 
@@ -254,7 +261,7 @@ fn destinations(books: Ledger, course: Size) -> List<Destination> {
 
   if not refused.is_zero() {
     limit = books.tightest_full_limit(books.accounts[course])
-      else panic("an evaluation keeps all that has room")
+      else panic("only a full limit refuses accepted credit")
     places.push(Destination { place: :over_limit(limit), parts: refused })
   }
 
@@ -266,6 +273,8 @@ fn destinations(books: Ledger, course: Size) -> List<Destination> {
 }
 
 fn where_it_went(books: Ledger, course: Size) -> Text {
+  proved require books.is_settled()
+
   destinations(books, course)
     .map(destination => {
       amount = exact(books, destination.parts)

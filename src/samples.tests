@@ -55,7 +55,7 @@ pub fn transcript_with_petitions(rows: [Str]) -> Text {
   "college,course,term,calendar,credits,grade,petition\n{rows.join("\n")}"
 }
 
-// A ledger for these rows of a transcript, with nothing kept yet.
+// A ledger for these rows of a transcript, with no accepted credit placed yet.
 pub fn opened(policy: Str, rows: [Str]) -> Ledger {
   rules = Policy.read(policy)
   courses = admission.admit(rules, transcript.read(transcript_of(rows)))
