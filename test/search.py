@@ -76,12 +76,30 @@ class Tests(unittest.TestCase):
         menu = Menu(requirement=0, target=6, slot=0, whole={sort: [1, 1, 1]}, divisible={})
         self.assertEqual(menu.cheapest([0, 1], {0: {sort: range(2, 3)}}, 3).uses, {0: 1, 1: 2})
 
+    def test_the_size_of_a_part_does_not_choose_among_answers(self):
+        def cover(size):
+            limits = (Limit(0, 14 * size),)
+            courses = [
+                Course(0, 3 * size, frozenset({0, 2, 4}), True, ()),
+                Course(1, 5 * size, frozenset({0, 3, 4}), False, limits),
+                Course(2, 9 * size, frozenset({2, 3}), False, ()),
+                Course(3, 9 * size, frozenset({1, 2, 4}), False, ()),
+                Course(4, 8 * size, frozenset({0, 1, 4}), False, ()),
+                Course(5, 4 * size, frozenset({2, 3}), False, ()),
+                Course(6, 9 * size, frozenset({1, 2, 3}), True, ()),
+                Course(7, 7 * size, frozenset({0, 1, 4}), True, ()),
+            ]
+            targets = {requirement: credits * size for requirement, credits in enumerate([10, 13, 11, 12, 7])}
+            return Search(parts_per_credit=size).cover(courses, targets)
+
+        self.assertEqual(cover(1000), {match: parts * 1000 for match, parts in cover(1).items()})
+
     @patch("routing.trading.PATIENCE", 0)
     def test_the_search_misses_nothing_when_no_trade_helps(self):
         rng = Random(0)
         for _ in range(2000):
             courses, targets = draw_close_call(rng)
-            is_found = Search().cover(courses, targets) is not None
+            is_found = Search(parts_per_credit=1).cover(courses, targets) is not None
             self.assertEqual(is_found, can_reach(courses, targets), (courses, targets))
 
 

@@ -1,1 +1,1 @@
-"""Routes credit to requirements, in exact fractions."""
+"""Routes credit to requirements, exactly. Every amount of credit here is a whole number of equal parts."""

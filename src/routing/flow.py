@@ -1,6 +1,5 @@
 """Credit as a flow from courses to requirements, which are both known by their numbers."""
 from collections import defaultdict, deque
-from fractions import Fraction
 from typing import NamedTuple
 
 
@@ -8,18 +7,15 @@ class Limit(NamedTuple):
     """The most that some courses may give in all."""
 
     number: int
-    credits: Fraction
+    parts: int
 
 
 class Course(NamedTuple):
     number: int
-    credits: Fraction
+    parts: int
     toward: frozenset[int]
     may_split: bool
     limits: tuple[Limit, ...]  # Each has all the courses of the one before it.
-
-    def is_like(self, other):
-        return self._replace(number=other.number) == other
 
 
 class Move(NamedTuple):
@@ -38,7 +34,7 @@ class Flow:
     """Treats every course as one that may be split."""
 
     def __init__(self, courses):
-        self.spare = {course.number: course.credits for course in courses}
+        self.spare = {course.number: course.parts for course in courses}
         self.given = {course.number: {} for course in courses}
         self.candidates = defaultdict(list)
         self.limits = {course.number: [limit.number for limit in course.limits] for course in courses}
@@ -50,15 +46,15 @@ class Flow:
             for requirement in course.toward:
                 self.candidates[requirement].append(course.number)
             for limit in course.limits:
-                self.room[limit.number] = limit.credits
+                self.room[limit.number] = limit.parts
                 self.covered[limit.number].append(course.number)
 
     def matches(self):
         """The credit that's been routed, by course and requirement."""
         return {
-            (course, requirement): credits
+            (course, requirement): parts
             for course, given in self.given.items()
-            for requirement, credits in given.items()
+            for requirement, parts in given.items()
         }
 
     def fill(self, targets):

@@ -1,6 +1,4 @@
 """Decides which requirements get the credit when there isn't enough for all of them."""
-from fractions import Fraction
-from math import lcm
 from typing import NamedTuple
 
 from .flow import Flow
@@ -8,23 +6,18 @@ from .search import Search
 
 
 class Requirement(NamedTuple):
-    credits: Fraction
-    max_waiver: Fraction
+    parts: int
+    waivable: int
 
 
 class Plan:
     """The totals promised to requirements so far. Which courses make up each total stays open until the end."""
 
-    def __init__(self, courses, requirements):
+    def __init__(self, courses, parts_per_credit):
         self.courses = courses
-        self.search = Search()
+        self.search = Search(parts_per_credit)
         self.promises = {}
         self.matches = {}
-
-        # Every total that a best plan has is a whole number of steps.
-        amounts = [course.credits for course in courses] + [amount for each in requirements for amount in each]
-        amounts += [limit.credits for course in courses for limit in course.limits]
-        self.step = Fraction(1, lcm(*(amount.denominator for amount in amounts)))
 
     def promise(self, requirement, total):
         """Promises a total, if that can be done without breaking an earlier promise."""
@@ -39,15 +32,15 @@ class Plan:
         self.promises, self.matches = promises, matches
         return True
 
-    def promise_most(self, requirement, limit):
-        """Promises the largest total that it can, up to `limit`."""
-        # Ask for one step more, and then for all that the placement which allowed it can give. Showing that no
+    def promise_most(self, requirement, needed):
+        """Promises the largest total that it can, up to `needed`. The largest is always a whole number of parts."""
+        # Ask for one part more, and then for all that the placement which allowed it can give. Showing that no
         # placement can do better is the slow part, and this way it happens only once.
         total = self.promises.get(requirement, 0)
-        while total < limit and self.promise(requirement, total + self.step):
+        while total < needed and self.promise(requirement, total + 1):
             flow = Flow(self._as_placed(requirement))
             flow.fill(self.promises)
-            total += self.step + flow.send(requirement, limit - total - self.step)
+            total += 1 + flow.send(requirement, needed - total - 1)
             self.promises[requirement], self.matches = total, flow.matches()
 
     def _as_placed(self, requirement):
@@ -60,24 +53,24 @@ class Plan:
         ]
 
 
-def best_matches(courses, requirements):
-    """Returns the credit for each (course, requirement).
+def best_matches(courses, requirements, parts_per_credit):
+    """Returns the parts for each (course, requirement).
 
     Each round below matters more than all those after it. Within a round, an earlier requirement has priority.
     """
-    plan = Plan(courses, requirements)
+    plan = Plan(courses, parts_per_credit)
 
     # Satisfy requirements, with waivers if need be.
     satisfied, short = [], []
     for number, requirement in enumerate(requirements):
-        is_satisfied = plan.promise(number, requirement.credits - requirement.max_waiver)
+        is_satisfied = plan.promise(number, requirement.parts - requirement.waivable)
         (satisfied if is_satisfied else short).append(number)
 
     # Do without waivers.
     for number in satisfied:
-        plan.promise(number, requirements[number].credits)
+        plan.promise(number, requirements[number].parts)
 
     # Shrink the waivers that are left, and then the shortfalls.
     for number in satisfied + short:
-        plan.promise_most(number, requirements[number].credits)
+        plan.promise_most(number, requirements[number].parts)
     return plan.matches

@@ -97,9 +97,9 @@ def price_of(resources, prices):
 
 
 def find_quotas(courses, targets):
-    """Yields how many whole courses each mix uses, rounded down, by (credits, limits) and then requirement.
+    """Yields how many whole courses each mix uses, rounded down, by (parts, limits) and then requirement.
 
-    If any quotas reach the targets, the last of these do. Credit has to be counted in whole parts.
+    If any quotas reach the targets, the last of these do.
     """
     limits = sorted({limit for course in courses for limit in course.limits})
     stocks, menus = take_stock(courses, limits, targets)
@@ -134,13 +134,13 @@ def take_stock(courses, limits, targets):
 
     The first resources are the limits, in order. Alike courses are one resource.
     """
-    stocks = [limit.credits for limit in limits] + [1] * len(targets)
+    stocks = [limit.parts for limit in limits] + [1] * len(targets)
     menus = {
         requirement: Menu(requirement, target, slot, defaultdict(list), {})
         for slot, (requirement, target) in enumerate(targets.items(), start=len(limits))
     }
     kinds = Counter(
-        (Sort(course.credits, tuple(map(limits.index, course.limits))), course.toward, course.may_split)
+        (Sort(course.parts, tuple(map(limits.index, course.limits))), course.toward, course.may_split)
         for course in courses
     )
     for resource, ((sort, toward, may_split), count) in enumerate(kinds.items(), start=len(stocks)):

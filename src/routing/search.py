@@ -7,9 +7,8 @@ which ones, so no time goes on trying equal courses in each other's places.
 The search misses nothing, but each of its steps is slow. So before each, some quick trades try to finish the job.
 """
 from collections import Counter, defaultdict, deque
-from fractions import Fraction
-from functools import cache
-from math import lcm
+from functools import cache, partial
+from math import gcd
 from random import Random
 
 from .flow import Flow
@@ -18,11 +17,11 @@ from .trading import trade
 
 
 class Search:
-    def __init__(self):
-        self._solve = cache(solve)
+    def __init__(self, parts_per_credit):
+        self._solve = cache(partial(solve, parts_per_credit))
 
     def cover(self, courses, targets):
-        """Returns the credit for each (course, requirement) that gives exactly these targets, or None if none does."""
+        """Returns the parts for each (course, requirement) that give exactly these targets, or None if none do."""
         courses, targets, matches = place_forced(without_slack_limits(courses, targets), targets)
         for members, wanted in independent_groups(courses, targets):
             answer = self._solve(members, wanted)
@@ -32,7 +31,7 @@ class Search:
         return matches
 
 
-def solve(courses, wanted):
+def solve(parts_per_credit, courses, wanted):
     targets = dict(wanted)
     flow = Flow(courses)
     if not flow.fill(targets):
@@ -42,24 +41,27 @@ def solve(courses, wanted):
     if all(len(flow.given[course.number]) <= 1 for course in whole):
         return flow.matches()
 
-    courses, targets, scale = in_parts(courses, targets)
+    courses, targets, factor = coarsened(courses, targets, parts_per_credit)
     rng = Random(0)  # The same files always give the same report.
     for start in starting_places(courses, targets, flow):
         if (found := trade(courses, targets, start, rng)) is not None:
-            return {match: Fraction(parts, scale) for match, parts in found.matches().items()}
+            return {match: parts * factor for match, parts in found.matches().items()}
     return None
 
 
-def in_parts(courses, targets):
-    """Returns the courses and targets with their credit counted in whole parts, and how many parts make a credit."""
-    amounts = [each.credits for course in courses for each in (course, *course.limits)] + list(targets.values())
-    scale = lcm(*(amount.denominator for amount in amounts))
+def coarsened(courses, targets, parts_per_credit):
+    """Returns the courses and targets in as few parts per credit as they allow, and how many old parts make a new one.
 
-    def scaled(each):
-        return each._replace(credits=int(each.credits * scale))
+    The size of a part sways which of equally good answers the search finds, so it mustn't depend on other courses.
+    """
+    amounts = [each.parts for course in courses for each in (course, *course.limits)]
+    factor = gcd(parts_per_credit, *amounts, *targets.values())
 
-    courses = [scaled(course)._replace(limits=tuple(map(scaled, course.limits))) for course in courses]
-    return courses, {requirement: int(target * scale) for requirement, target in targets.items()}, scale
+    def divided(each):
+        return each._replace(parts=each.parts // factor)
+
+    courses = [divided(course)._replace(limits=tuple(map(divided, course.limits))) for course in courses]
+    return courses, {requirement: target // factor for requirement, target in targets.items()}, factor
 
 
 def starting_places(courses, targets, flow):
@@ -75,7 +77,7 @@ def place_by_quota(courses, quotas):
     places = {}
     for sort, wanted in sorted(quotas.items()):
         # A flow of ones into whole numbers splits nothing.
-        flow = Flow([each._replace(credits=1, limits=()) for each in courses if (each.credits, each.limits) == sort])
+        flow = Flow([each._replace(parts=1, limits=()) for each in courses if (each.parts, each.limits) == sort])
         if not flow.fill(wanted):
             raise AssertionError("the quotas were made from these courses")
         places.update(flow.matches().keys())
@@ -87,11 +89,11 @@ def without_slack_limits(courses, targets):
     on_offer = defaultdict(Counter)
     for course in courses:
         for limit in course.limits:
-            on_offer[limit].update(dict.fromkeys(targets.keys() & course.toward, course.credits))
+            on_offer[limit].update(dict.fromkeys(targets.keys() & course.toward, course.parts))
 
     slack = {
         limit for limit, offers in on_offer.items()
-        if sum(min(credits, targets[requirement]) for requirement, credits in offers.items()) <= limit.credits
+        if sum(min(parts, targets[requirement]) for requirement, parts in offers.items()) <= limit.parts
     }
     if not slack:
         return courses
@@ -116,8 +118,8 @@ def place_forced(courses, targets):
         course = waiting.popleft()
         if len(uses[course.number]) == 1 and not course.limits:
             requirement = uses[course.number].pop()
-            matches[course.number, requirement] = credits = min(course.credits, targets[requirement])
-            targets[requirement] -= credits
+            matches[course.number, requirement] = parts = min(course.parts, targets[requirement])
+            targets[requirement] -= parts
             if not targets[requirement]:
                 del targets[requirement]
                 for other in candidates[requirement]:

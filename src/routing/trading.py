@@ -21,7 +21,7 @@ def trade(courses, targets, start, rng):
     flow, shortfall = try_places(courses, targets, places, rng)
 
     # With few sizes there are few trades worth trying, and the full search is quick.
-    patience = PATIENCE * len({course.credits for course in whole})
+    patience = PATIENCE * len({course.parts for course in whole})
     misses = 0
     while shortfall and misses < patience:
         misses += 1
@@ -46,7 +46,7 @@ def trade(courses, targets, start, rng):
 
 
 def sorts_at(requirement, whole, places):
-    return sorted((course.credits, course.limits) for course in whole if places[course.number] == requirement)
+    return sorted((course.parts, course.limits) for course in whole if places[course.number] == requirement)
 
 
 def try_places(courses, targets, places, rng):
@@ -62,9 +62,9 @@ def redeal(whole, places, keeper, target, taker, rng):
     pool = [course for course in whole if places[course.number] in pair and pair <= course.toward]
     pool = rng.sample(pool, min(len(pool), POOL_SIZE))
     places = places | {course.number: taker for course in pool}
-    missing = target - sum(course.credits for course in whole if places[course.number] == keeper)
+    missing = target - sum(course.parts for course in whole if places[course.number] == keeper)
 
     # If a course costs its size, then the cheapest cover wastes least.
-    lots = [Lot(course.credits, course.credits, 0, course.number) for course in pool]
+    lots = [Lot(course.parts, course.parts, 0, course.number) for course in pool]
     kept = cheapest_cover(lots, missing, sum(lot.price for lot in lots))
     return places | {lot.source: keeper for lot in (lots if kept is None else kept)}
