@@ -10,9 +10,9 @@ from unittest.mock import patch
 sys.dont_write_bytecode = True
 sys.path.insert(0, str(Path(__file__).resolve().parent.parent / "src"))
 
-from routing.flow import Course, Flow, Limit
+from routing.flow import Course, Flow, Limit, Sort
 from routing.knapsack import Lot, cheapest_cover
-from routing.quotas import Menu, Sort
+from routing.quotas import Menu
 from routing.search import Search
 
 
@@ -73,7 +73,7 @@ class Tests(unittest.TestCase):
 
     def test_a_bundle_has_all_the_credit_of_the_courses_that_it_must_have(self):
         sort = Sort(3, ())
-        menu = Menu(requirement=0, target=6, slot=0, whole={sort: [1, 1, 1]}, divisible={})
+        menu = Menu(requirement=0, target=6, slot=0, whole={sort: [1, 1, 1]}, divisible={}, rooms={sort: ()})
         self.assertEqual(menu.cheapest([0, 1], {0: {sort: range(2, 3)}}, 3).uses, {0: 1, 1: 2})
 
     def test_the_size_of_a_part_does_not_choose_among_answers(self):

@@ -10,12 +10,23 @@ class Limit(NamedTuple):
     parts: int
 
 
+class Sort(NamedTuple):
+    """Whole courses of one sort can stand in for each other, at any requirement that they both fit."""
+
+    parts: int
+    limits: tuple[Limit, ...]
+
+
 class Course(NamedTuple):
     number: int
     parts: int
     toward: frozenset[int]
     may_split: bool
     limits: tuple[Limit, ...]  # Each has all the courses of the one before it.
+
+    @property
+    def sort(self):
+        return Sort(self.parts, self.limits)
 
 
 class Move(NamedTuple):

@@ -8,21 +8,17 @@ credit by which whole courses overshoot a target, so there's rarely a mix withou
 The search narrows its `ranges`, which are the counts that each requirement may have of each sort, until a mix's counts
 are whole numbers.
 
-Courses are of one sort if they have the same size and the same limits. A limit's room is a resource like any other. A
-bundle takes from it only the credit that it applies, which may be part of a whole course.
+A limit's room is a resource like any other. A bundle takes from it only the credit that it applies, which may be part
+of a whole course.
 """
 from collections import Counter, defaultdict
 from fractions import Fraction
 from math import ceil, floor
 from typing import NamedTuple
 
+from .flow import Sort
 from .knapsack import Lot, cheapest_cover
 from .simplex import Mix
-
-
-class Sort(NamedTuple):
-    size: int
-    limits: tuple[int, ...]  # the resource of each
 
 
 class Bundle(NamedTuple):
@@ -50,13 +46,14 @@ class Menu(NamedTuple):
     slot: int  # a resource that each of its bundles uses up, so that it gets just one in all
     whole: dict[Sort, list[int]]  # the resource of each course
     divisible: dict[tuple[int, ...], int]  # the credit that may be split, by the resources that each part of it uses
+    rooms: dict[Sort, tuple[int, ...]]  # the resource of each of its limits
 
     def cheapest(self, prices, ranges, budget):
         """The cheapest bundle that's within the ranges, or None if it doesn't cost less than the budget."""
         counts, uses, lots = {}, Counter([self.slot]), []
 
         # Of equal costs, it takes the one that wastes least. So size counts too, but never outweighs a cost.
-        weight = 1 + sum(sort.size * len(courses) for sort, courses in self.whole.items())
+        weight = 1 + sum(sort.parts * len(courses) for sort, courses in self.whole.items())
 
         def add_lot(size, per_part, sort=None, course=None):
             price = 0 if course is None else weight * prices[course] + size
@@ -65,13 +62,14 @@ class Menu(NamedTuple):
         # Of equally good courses it favors the larger, since a mix then settles sooner.
         for sort, courses in sorted(self.whole.items(), reverse=True):
             allowed = ranges[self.requirement][sort]
+            rooms = self.rooms[sort]
             by_price = sorted(courses, key=prices.__getitem__)
             counts[sort] = fewest = allowed.start
             if fewest:
                 uses.update(by_price[:fewest])
-                add_lot(fewest * sort.size, sort.limits)
+                add_lot(fewest * sort.parts, rooms)
             for course in by_price[fewest:allowed[-1]]:
-                add_lot(sort.size, sort.limits, sort, course)
+                add_lot(sort.parts, rooms, sort, course)
         for resources, credit in self.divisible.items():
             add_lot(credit, resources)
 
@@ -97,12 +95,11 @@ def price_of(resources, prices):
 
 
 def find_quotas(courses, targets):
-    """Yields how many whole courses each mix uses, rounded down, by (parts, limits) and then requirement.
+    """Yields how many whole courses each mix uses, rounded down, by sort and then requirement.
 
     If any quotas reach the targets, the last of these do.
     """
-    limits = sorted({limit for course in courses for limit in course.limits})
-    stocks, menus = take_stock(courses, limits, targets)
+    stocks, menus = take_stock(courses, targets)
 
     # One mix serves the whole search, since it takes few steps to go from one set of ranges to the next.
     mix = Mix(stocks)
@@ -115,7 +112,7 @@ def find_quotas(courses, targets):
         quotas = average_counts(mix)
         found = defaultdict(dict)
         for (requirement, sort), quota in quotas.items():
-            found[sort.size, tuple(limits[at] for at in sort.limits)][requirement] = floor(quota)
+            found[sort][requirement] = floor(quota)
         yield found
 
         uneven = [(sort, quota % 1, requirement) for (requirement, sort), quota in quotas.items() if quota % 1]
@@ -129,25 +126,24 @@ def find_quotas(courses, targets):
             waiting.append(ranges | {requirement: ranges[requirement] | {sort: part}})
 
 
-def take_stock(courses, limits, targets):
+def take_stock(courses, targets):
     """Returns how much there is of each resource, and each requirement's menu.
 
     The first resources are the limits, in order. Alike courses are one resource.
     """
+    limits = sorted({limit for course in courses for limit in course.limits})
+    rooms = {course.sort: tuple(map(limits.index, course.limits)) for course in courses}
     stocks = [limit.parts for limit in limits] + [1] * len(targets)
     menus = {
-        requirement: Menu(requirement, target, slot, defaultdict(list), {})
+        requirement: Menu(requirement, target, slot, defaultdict(list), {}, rooms)
         for slot, (requirement, target) in enumerate(targets.items(), start=len(limits))
     }
-    kinds = Counter(
-        (Sort(course.parts, tuple(map(limits.index, course.limits))), course.toward, course.may_split)
-        for course in courses
-    )
+    kinds = Counter((course.sort, course.toward, course.may_split) for course in courses)
     for resource, ((sort, toward, may_split), count) in enumerate(kinds.items(), start=len(stocks)):
-        stocks.append(count * sort.size if may_split else count)
+        stocks.append(count * sort.parts if may_split else count)
         for requirement in toward:
             if may_split:
-                menus[requirement].divisible[resource, *sort.limits] = count * sort.size
+                menus[requirement].divisible[resource, *rooms[sort]] = count * sort.parts
             else:
                 menus[requirement].whole[sort] += [resource] * count
     return stocks, list(menus.values())

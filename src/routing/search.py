@@ -77,7 +77,7 @@ def place_by_quota(courses, quotas):
     places = {}
     for sort, wanted in sorted(quotas.items()):
         # A flow of ones into whole numbers splits nothing.
-        flow = Flow([each._replace(parts=1, limits=()) for each in courses if (each.parts, each.limits) == sort])
+        flow = Flow([each._replace(parts=1, limits=()) for each in courses if each.sort == sort])
         if not flow.fill(wanted):
             raise AssertionError("the quotas were made from these courses")
         places.update(flow.matches().keys())

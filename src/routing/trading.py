@@ -33,7 +33,8 @@ def trade(courses, targets, start, rng):
         traded = redeal(whole, places, keeper, targets[keeper] - divided, taker, rng)
 
         # A trade that gains nothing is kept too, since it may open the way for one that does.
-        if sorts_at(keeper, whole, traded) == sorts_at(keeper, whole, places):
+        moved = [each for each in whole if traded[each.number] != places[each.number]]
+        if sorts_at(keeper, moved, traded) == sorts_at(keeper, moved, places):
             places = traded
             continue
 
@@ -45,8 +46,8 @@ def trade(courses, targets, start, rng):
     return None if shortfall else flow
 
 
-def sorts_at(requirement, whole, places):
-    return sorted((course.parts, course.limits) for course in whole if places[course.number] == requirement)
+def sorts_at(requirement, courses, places):
+    return sorted(course.sort for course in courses if places[course.number] == requirement)
 
 
 def try_places(courses, targets, places, rng):
