@@ -12,7 +12,7 @@ sys.path.insert(0, str(Path(__file__).resolve().parent.parent / "src"))
 
 from routing.flow import Course, Flow, Limit, Sort
 from routing.knapsack import Lot, cheapest_cover
-from routing.quotas import Menu
+from routing.quotas import Menu, Quotas, find_quotas
 from routing.search import Search
 
 
@@ -94,8 +94,12 @@ class Tests(unittest.TestCase):
 
         self.assertEqual(cover(1000), {match: parts * 1000 for match, parts in cover(1).items()})
 
-    @patch("routing.trading.PATIENCE", 0)
-    def test_the_search_misses_nothing_when_no_trade_helps(self):
+    def test_the_quotas_end_with_the_first_that_are_exact(self):
+        courses = [Course(number, 3, frozenset({0, 1}), False, ()) for number in range(3)]
+        self.assertEqual(list(find_quotas(courses, {0: 2, 1: 5})), [Quotas({Sort(3, ()): {0: 1, 1: 2}}, True)])
+
+    @patch("routing.search.trade", lambda courses, targets, start, rng: start)
+    def test_the_search_misses_nothing_without_trades(self):
         rng = Random(0)
         for _ in range(2000):
             courses, targets = draw_close_call(rng)

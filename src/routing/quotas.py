@@ -21,6 +21,13 @@ from .knapsack import Lot, cheapest_cover
 from .simplex import Mix
 
 
+class Quotas(NamedTuple):
+    """How many whole courses a mix uses, rounded down."""
+
+    counts: dict[Sort, dict[int, int]]  # by sort, and then by requirement
+    is_exact: bool  # If nothing was rounded, they reach the targets.
+
+
 class Bundle(NamedTuple):
     requirement: int
     counts: dict[Sort, int]  # of whole courses
@@ -95,10 +102,7 @@ def price_of(resources, prices):
 
 
 def find_quotas(courses, targets):
-    """Yields how many whole courses each mix uses, rounded down, by sort and then requirement.
-
-    If any quotas reach the targets, the last of these do.
-    """
+    """Yields each mix's quotas, and ends at the first that are exact. If none are, the targets can't be reached."""
     stocks, menus = take_stock(courses, targets)
 
     # One mix serves the whole search, since it takes few steps to go from one set of ranges to the next.
@@ -109,19 +113,18 @@ def find_quotas(courses, targets):
         if not fill(mix, menus, ranges):
             continue
 
-        quotas = average_counts(mix)
-        found = defaultdict(dict)
-        for (requirement, sort), quota in quotas.items():
-            found[sort][requirement] = floor(quota)
-        yield found
-
-        uneven = [(sort, quota % 1, requirement) for (requirement, sort), quota in quotas.items() if quota % 1]
+        averages = average_counts(mix)
+        counts = defaultdict(dict)
+        for (requirement, sort), average in averages.items():
+            counts[sort][requirement] = floor(average)
+        uneven = [(sort, average % 1, requirement) for (requirement, sort), average in averages.items() if average % 1]
+        yield Quotas(counts, is_exact=not uneven)
         if not uneven:
-            raise AssertionError("quotas that needed no rounding reach the targets, so no more are asked for")
+            return
 
         # If a requirement has 1 1/2 courses of some sort, then an answer has at most 1, or at least 2.
         sort, _, requirement = max(uneven)
-        allowed, cut = ranges[requirement][sort], ceil(quotas[requirement, sort])
+        allowed, cut = ranges[requirement][sort], ceil(averages[requirement, sort])
         for part in range(allowed.start, cut), range(cut, allowed.stop):
             waiting.append(ranges | {requirement: ranges[requirement] | {sort: part}})
 

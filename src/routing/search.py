@@ -12,6 +12,7 @@ from math import gcd
 from random import Random
 
 from .flow import Flow
+from .placing import place_by_quota, try_places
 from .quotas import find_quotas
 from .trading import trade
 
@@ -43,9 +44,11 @@ def solve(parts_per_credit, courses, wanted):
 
     courses, targets, factor = coarsened(courses, targets, parts_per_credit)
     rng = Random(0)  # The same files always give the same report.
-    for start in starting_places(courses, targets, flow):
-        if (found := trade(courses, targets, start, rng)) is not None:
-            return {match: parts * factor for match, parts in found.matches().items()}
+    for placement in placements(courses, targets, flow, rng):
+        if placement.shortfall:
+            placement = trade(courses, targets, placement, rng)
+        if not placement.shortfall:
+            return {match: parts * factor for match, parts in placement.flow.matches().items()}
     return None
 
 
@@ -64,24 +67,22 @@ def coarsened(courses, targets, parts_per_credit):
     return courses, {requirement: target // factor for requirement, target in targets.items()}, factor
 
 
-def starting_places(courses, targets, flow):
-    """Yields places for the whole courses to be traded from. If any places reach the targets, the last of these do."""
+def placements(courses, targets, flow, rng):
+    """Yields a placement for each step of the full search. If the targets can be reached, the last one does so."""
     whole = [course for course in courses if not course.may_split]
-    yield {course.number: max(given, key=given.get) for course in whole if (given := flow.given[course.number])}
+
+    def completed(places):
+        at_random = {course.number: rng.choice(sorted(course.toward)) for course in whole}
+        return try_places(courses, targets, at_random | places, rng)
+
+    # The first guess puts each course where the flow sent most of it.
+    yield completed({each.number: max(given, key=given.get) for each in whole if (given := flow.given[each.number])})
+
     for quotas in find_quotas(courses, targets):
-        yield place_by_quota(whole, quotas)
-
-
-def place_by_quota(courses, quotas):
-    """Returns the requirement for each of the courses that fill the quotas."""
-    places = {}
-    for sort, wanted in sorted(quotas.items()):
-        # A flow of ones into whole numbers splits nothing.
-        flow = Flow([each._replace(parts=1, limits=()) for each in courses if each.sort == sort])
-        if not flow.fill(wanted):
-            raise AssertionError("the quotas were made from these courses")
-        places.update(flow.matches().keys())
-    return places
+        placement = completed(place_by_quota(whole, quotas))
+        if quotas.is_exact and placement.shortfall:
+            raise AssertionError("quotas that needed no rounding reach the targets")
+        yield placement
 
 
 def without_slack_limits(courses, targets):

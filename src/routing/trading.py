@@ -2,34 +2,30 @@
 
 That's quick, and usually finds a way if there is one. But it can't show that there's none.
 """
-from .flow import Flow
 from .knapsack import Lot, cheapest_cover
+from .placing import try_places
 
-# These two only affect how long an answer takes.
+# These two affect how soon a way is found, and which, but never whether one is.
 PATIENCE = 4  # how many trades in a row may gain nothing, for each size that whole courses come in
 POOL_SIZE = 14  # the most courses in one trade
 
 
 def trade(courses, targets, start, rng):
-    """Returns a flow that reaches the targets and splits no whole course, or None if it doesn't find one.
-
-    `start` is the requirement that each of some whole courses begins at. If those reach the targets, so does this.
-    """
+    """Returns a placement that falls no further short than `start`, and if possible not at all."""
     whole = [course for course in courses if not course.may_split]
     movable = [course for course in whole if len(course.toward) > 1]
-    places = {course.number: rng.choice(sorted(course.toward)) for course in whole} | start
-    flow, shortfall = try_places(courses, targets, places, rng)
+    places, best = start.places, start
 
     # With few sizes there are few trades worth trying, and the full search is quick.
     patience = PATIENCE * len({course.parts for course in whole})
     misses = 0
-    while shortfall and misses < patience:
+    while best.shortfall and misses < patience:
         misses += 1
         course = rng.choice(movable)
         here = places[course.number]
         there = rng.choice(sorted(course.toward - {here}))
         keeper, taker = rng.sample([here, there], 2)
-        divided = sum(flow.given[each.number].get(keeper, 0) for each in courses if each.may_split)
+        divided = sum(best.flow.given[each.number].get(keeper, 0) for each in courses if each.may_split)
         traded = redeal(whole, places, keeper, targets[keeper] - divided, taker, rng)
 
         # A trade that gains nothing is kept too, since it may open the way for one that does.
@@ -38,23 +34,16 @@ def trade(courses, targets, start, rng):
             places = traded
             continue
 
-        new_flow, new_shortfall = try_places(courses, targets, traded, rng)
-        if new_shortfall < shortfall:
+        tried = try_places(courses, targets, traded, rng)
+        if tried.shortfall < best.shortfall:
             misses = 0
-        if new_shortfall <= shortfall:
-            places, flow, shortfall = traded, new_flow, new_shortfall
-    return None if shortfall else flow
+        if tried.shortfall <= best.shortfall:
+            places, best = traded, tried
+    return best
 
 
 def sorts_at(requirement, courses, places):
     return sorted(course.sort for course in courses if places[course.number] == requirement)
-
-
-def try_places(courses, targets, places, rng):
-    """Returns a flow that ties each whole course to its place, and how far that falls short of the targets in all."""
-    flow = Flow([each if each.may_split else each._replace(toward={places[each.number]}) for each in courses])
-    order = rng.sample(list(targets), len(targets))  # so that it isn't always the same one that goes short
-    return flow, sum(targets[each] - flow.send(each, targets[each]) for each in order)
 
 
 def redeal(whole, places, keeper, target, taker, rng):
