@@ -1,6 +1,7 @@
 // Draws students who have a whole degree's credit, at ratios that give nearly every set of courses
 // a different total, and expects the best matching within seconds.
 import random
+import ./matching/scoring { expect_totals }
 import ./worlds { Cap, Class, Goal, Row, World, one_of }
 
 const parts_per_credit = 2000
@@ -79,6 +80,5 @@ test "a full degree of whole courses gets its best matching in seconds" {
   set_time_limit(60s)
   var rng = random.new(u64(each(0..100)))
   (world, best) = graduate(edit rng)
-  books = world.evaluated()
-  expect books.standings.map(standing => world.parts_of(books, standing.applied)) == best
+  expect_totals(world, best)
 }

@@ -1,7 +1,7 @@
 // Compares the evaluation with a slow model, which tries every way of handing out the credit. The
 // model counts in a world's parts of a credit, and uses none of the program's code.
 import random
-import ./verdict { judge }
+import ./matching/scoring { best_of, expect_totals, merit }
 import ./worlds { Cap, Class, Goal, World, enrolled, one_of }
 
 fn small_world(edit rng: random.Rng) -> World {
@@ -80,23 +80,6 @@ fn with_class(world: World, take before: Set<List<Int>>, at: Int) -> Set<List<In
   }
 
   outcomes
-}
-
-// Of two outcomes, the one with the greater merit is the better.
-fn merit(world: World, totals: [Int]) -> List<Int> {
-  var satisfied = List<Int>(), met = List<Int>(), if_satisfied = List<Int>()
-  for at, goal in world.goals {
-    is_satisfied = goal.parts - totals[at] <= goal.waivable
-    satisfied.push(if is_satisfied { 1 } else { 0 })
-    met.push(if totals[at] == goal.parts { 1 } else { 0 })
-    if_satisfied.push(if is_satisfied { totals[at] } else { 0 })
-  }
-
-  satisfied + met + if_satisfied + totals
-}
-
-fn best_of(world: World, outcomes: [List<Int>]) -> List<Int> {
-  outcomes.max_by(totals => merit(world, totals)) else panic("handing out nothing is an outcome")
 }
 
 fn best_of_all(world: World) -> List<Int> {
@@ -265,34 +248,12 @@ fn crowded_world(edit rng: random.Rng) -> (World, List<Int>) {
   (world, best)
 }
 
-fn expected(world: World, totals: [Int]) -> List<Text> {
-  List.filled_by(world.goals.size, at => {
-    gap = world.goals[at].parts - totals[at]
-    verdict = if gap == 0 {
-      "met"
-    } else if gap <= world.goals[at].waivable {
-      "waived"
-    } else {
-      "short"
-    }
-
-    "{totals[at]} {verdict}"
-  })
-}
-
-fn actual(world: World) -> List<Text> {
-  books = world.evaluated()
-  List.filled_by(world.goals.size, at => {
-    "{world.parts_of(books, books.standings[at].applied)} {judge(books, at).name}"
-  })
-}
-
 test "no other way of handing out the credit is better" (seed: u64) {
   var rng = random.new(seed)
   for _ in 0..10 {
     world = small_world(edit rng)
     best = best_of_all(world)
-    expect actual(world) == expected(world, best)
+    expect_totals(world, best)
     expect best_by_sweep(world) == best
   }
 }
@@ -301,7 +262,7 @@ test "nor is one better that fits within the limits" (seed: u64) {
   var rng = random.new(seed)
   for _ in 0..10 {
     world = capped_world(edit rng)
-    expect actual(world) == expected(world, best_within_caps(world))
+    expect_totals(world, best_within_caps(world))
   }
 }
 
@@ -311,14 +272,14 @@ test "nor is one better that the petitions permit, with or without limits" (seed
     var world = capped_world(edit rng)
     world.draw_petitions(edit rng)
     if rng.below(2) == 0 { world.caps = [] } else { world.draw_uncrossed_caps(edit rng) }
-    expect actual(world) == expected(world, best_within_caps(world))
+    expect_totals(world, best_within_caps(world))
   }
 }
 
 test "nor is one better for 20 to 40 courses and a dozen requirements" (seed: u64) {
   var rng = random.new(seed)
   world = real_sized_world(edit rng)
-  expect actual(world) == expected(world, best_by_sweep(world))
+  expect_totals(world, best_by_sweep(world))
 }
 
 // The time limit is part of this test. Its seeds are fixed, since no search is quick on every
@@ -327,14 +288,10 @@ test "nor where each course fits many requirements, and the answer takes seconds
   set_time_limit(60s)
   var rng = random.new(u64(each(0..40)))
   (world, best) = crowded_world(edit rng)
-  expect actual(world) == expected(world, best)
+  expect_totals(world, best)
 }
 
 // Each course is its credits, the goals that it fits, and whether it may be split.
-fn matched(needs: [Int], courses: [(Int, List<Int>, Bool)]) -> List<Text> {
-  actual(world_of(needs, courses))
-}
-
 fn world_of(needs: [Int], courses: [(Int, List<Int>, Bool)]) -> World {
   World {
     parts_per_credit: 1,
@@ -354,13 +311,13 @@ fn world_of(needs: [Int], courses: [(Int, List<Int>, Bool)]) -> World {
 
 // The drawn worlds hardly ever reach these two.
 test "the search goes back on giving a requirement a whole course" {
-  expect matched([6, 4, 7], [(9, [0, 1, 2], true), (3, [0, 1], false), (9, [1, 2], false)])
-    == ["6 met", "4 met", "7 met"]
+  world = world_of([6, 4, 7], [(9, [0, 1, 2], true), (3, [0, 1], false), (9, [1, 2], false)])
+  expect_totals(world, [6, 4, 7])
 }
 
 test "the search has all the credit of two alike courses that may be split" {
-  expect matched([2, 3], [(1, [0, 1], true), (3, [0, 1], false), (1, [0, 1], true)])
-    == ["2 met", "3 met"]
+  world = world_of([2, 3], [(1, [0, 1], true), (3, [0, 1], false), (1, [0, 1], true)])
+  expect_totals(world, [2, 3])
 }
 
 // Gives the courses these grades, and caps the credit that has each list of grades.
@@ -369,7 +326,7 @@ fn expect_best(take world: World, grades: [Str], caps: [(Int, List<Text>)], tota
   for at, edit row in capped.rows { row.grade = grades[at] }
   capped.caps = caps.map(((parts, listed)) => Cap { parts, colleges: [], grades: listed })
   expect best_within_caps(capped) == totals
-  expect actual(capped) == expected(capped, totals)
+  expect_totals(capped, totals)
 }
 
 // Nor do they often reach these four.

@@ -2,6 +2,7 @@
 // a course can fit any of the requirements, which would be too much for the model in
 // exhaustive.tests.
 import random
+import ./matching/scoring { expect_totals }
 import ./worlds { Cap, Class, Goal, World, enrolled, one_of }
 
 const goal_count = 12
@@ -31,11 +32,7 @@ fn planted_world(edit rng: random.Rng) -> World {
   world
 }
 
-fn expect_all_met(world: World) {
-  books = world.evaluated()
-  expect books.standings.map(standing => world.parts_of(books, standing.applied))
-    == world.goals.map(goal => goal.parts)
-}
+fn expect_all_met(world: World) { expect_totals(world, world.goals.map(goal => goal.parts)) }
 
 test "every requirement is met, if there's a way to meet them all" (seed: u64) {
   set_time_limit(120s)  // Most worlds take a moment, but a rare one takes a long search.
@@ -45,7 +42,7 @@ test "every requirement is met, if there's a way to meet them all" (seed: u64) {
 
 // The same, with three caps that can't cross, and that have just enough room for what's planted.
 // Then some courses grow, and more are added, up to 60 rows.
-fn capped_world(edit rng: random.Rng) -> World {
+fn planted_world_with_caps(edit rng: random.Rng) -> World {
   var world = planted_world(edit rng)
   all = Cap { parts: 0, colleges: [], grades: [] }
   at_x = Cap { ..all, colleges: ["X"] }
@@ -76,5 +73,5 @@ fn capped_world(edit rng: random.Rng) -> World {
 test "every requirement is met, if three limits have just enough room for that" {
   set_time_limit(60s)
   var rng = random.new(u64(each(0..20)))
-  expect_all_met(capped_world(edit rng))
+  expect_all_met(planted_world_with_caps(edit rng))
 }
