@@ -1,4 +1,4 @@
-// What the tests of the matching share. Each file here draws one kind of world, works out the best
+// What the tests of the matching share. Each other file has one kind of world, works out the best
 // total for each goal with none of the program's code, and expects the program to reach those.
 import /src/verdict { Verdict, judge }
 import /src/worlds { World }

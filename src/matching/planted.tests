@@ -1,9 +1,9 @@
 // Hides a way of meeting every requirement in a real-sized world, and expects it to be found. Here
 // a course can fit any of the requirements, which would be too much for the model in
-// exhaustive.tests.
+// sweep.tests.
 import random
-import ./matching/scoring { expect_totals }
-import ./worlds { Cap, Class, Goal, World, enrolled, one_of }
+import ./scoring { expect_totals }
+import /src/worlds { Cap, Class, Goal, World, enrolled, one_of }
 
 const goal_count = 12
 

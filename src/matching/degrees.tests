@@ -1,8 +1,8 @@
 // Draws students who have a whole degree's credit, at ratios that give nearly every set of courses
 // a different total, and expects the best matching within seconds.
 import random
-import ./matching/scoring { expect_totals }
-import ./worlds { Cap, Class, Goal, Row, World, one_of }
+import ./scoring { expect_totals }
+import /src/worlds { Cap, Class, Goal, Row, World, one_of }
 
 const parts_per_credit = 2000
 const degree = 120 * parts_per_credit
