@@ -2,46 +2,18 @@
 # Runs the built program, $PROGRAM, on two students for 120-credit degrees. They have whole courses
 # from three calendars, at decimal ratios, and more credit with a P than the limit allows.
 set -eu
+. "$(dirname "$0")/student.sh"
 
-# Takes the needs of a to e. Then each course's calendar, credits and grade, and what it fits.
-evaluate() {
-  echo $2 | awk -v needs="$1" '{
-    printf "{\"calendars\": {\"s\": 1, \"q\": 0.667, \"t\": 0.833},\n"
-    printf "\"limits\": [{\"name\": \"Pass/fail\", \"credits\": 12, \"grades\": [\"P\"]}],\n"
-    printf "\"accepted_grades\": [\"A\", \"P\"], \"requirements\": [\n"
-    split(needs, need)
-    for (r = 0; r < 5; r++) {
-      printf "%s{\"name\": \"%s\", \"credits\": %d}\n", r ? "," : "", substr("abcde", r + 1, 1), need[r + 1]
-    }
-    printf "], \"equivalents\": [\n"
-    print "college,course,term,calendar,credits,grade" > "transcript"
-    for (c = 0; c < NF; c++) {
-      split($(c + 1), course, ":")
-      gsub(/./, ",\"&\"", course[2])
-      printf "%s{\"college\": \"X\", \"course\": \"C%d\", ", c ? "," : "", c
-      printf "\"toward\": [%s]}\n", substr(course[2], 2)
-      sub(/[0-9.]+/, ",&,", course[1])
-      printf "X,C%d,2025-01,%s\n", c, course[1] > "transcript"
-    }
-    print "]}"
-  }' > policy
+fields='"calendars": {"s": 1, "q": 0.667, "t": 0.833}, "accepted_grades": ["A", "P"],
+  "limits": [{"name": "Pass/fail", "credits": 12, "grades": ["P"]}]'
 
-  timeout 10 "$PROGRAM" policy transcript > report || { echo "there's no report within 10 s"; exit 1; }
-}
-
-# Compares the report's first two tables with standard input.
-expect_standings() {
-  sed '/^Where rounding/,$d; /^$/d' report > standings
-  diff - standings
-}
-
-evaluate '12 3 3 24 78' '
+write_student "$fields" '12 3 3 24 78' '
   q1A:abcde s3A:ce q4A:cde q5P:abe s1A:be t3A:ace t4A:cde s1A:ce t3A:be t4A:be q1A:cde s2A:ade
   s2A:ade t3A:bce s1A:abce q4A:abde q4A:bde t1A:ce q1A:be q2A:abde q5A:be q3A:abe q4A:abcde t4P:be
   q4.5A:acde q4A:acde q2A:ace q2A:abcde q3A:ae q4P:bce t4A:be s1A:abce q4A:abcde t4A:abce t3A:abde
   q4A:bcde t5A:ade q2A:bcde q5A:abde s3P:abce q1A:abcde t5A:bde t3A:abde q4.5A:be s4A:abce s3A:bde
   q4.5P:acde q2A:ade s3A:bde t4A:be q4A:bde s2A:bcde q5P:abde'
-expect_standings <<'END'
+expect_standings_within 10 <<'END'
 Satisfied
   Requirement  Needs  Applied  Waived
   a            12     12
@@ -54,13 +26,13 @@ Remaining
 END
 
 # The limit lets this one keep only 118.8415 credits.
-evaluate '9 8 9 30 64' '
+write_student "$fields" '9 8 9 30 64' '
   s3A:ade q5P:abcde t4.5A:bcde s3A:abce q5A:ade q3A:abce t5A:bcde s3A:cde t4A:be q1A:abce t4A:be
   q5A:acde q2P:abcde s4A:cde q5P:ace q5A:bcde q4A:abcde q1A:ae q4.5A:acde s3A:ace t5P:abce q2A:abcde
   t4.5A:ade q2A:ade s1A:abcde t5A:abcde s4A:bde s2P:bcde t3A:bde q4.5P:bcde q5A:cde q1A:be q3A:abcde
   q3A:abe s1A:abcde t5A:abce q4A:acde t3A:bcde q5A:abcde q4A:acde s3A:abce s1A:ade q5A:ae t5P:ade
   t5A:bcde q5A:abcde'
-expect_standings <<'END'
+expect_standings_within 10 <<'END'
 Satisfied
   Requirement  Needs  Applied  Waived
   a            9      9
