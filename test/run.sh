@@ -1,5 +1,5 @@
 #!/bin/sh
-# Runs the built program, $PROGRAM, with its own copy of Python, on the README's example.
+# Runs the built program, $PROGRAM, with its own copy of Python, on the files in examples/.
 set -eu
 examples=$(dirname "$0")/../examples
 
